@@ -1,6 +1,7 @@
 // Exact fractions. A description's numbers stay exact for as long as possible, so that
 // 0.1 + 0.2 - 0.3 is zero, and turns of 30.1 and 59.9 degrees make a right angle.
 import big { Integer }
+import ./axes { Quarters }
 
 // Always in lowest terms, so `==` compares values.
 pub type Ratio { numerator: Integer, denominator: Integer }
@@ -70,4 +71,24 @@ pub fn Ratio.divided_by(self, other: Ratio) -> Ratio? {
 pub fn Ratio.to_float(self) -> F64 {
   overflow = if @is_negative() { -F64.infinity() } else { F64.infinity() }
   @numerator.divide_to_float(@denominator) else overflow
+}
+
+// Splits an angle in degrees into right angles and what's left over, and drops whole turns.
+pub fn Ratio.split_right_angles(self) -> (Quarters, Ratio) {
+  spec degree = @denominator.value()
+  claim result.1.denominator == @denominator
+  claim -45 * degree < result.1.numerator.value() <= 45 * degree
+  claim (@numerator.value() - 90 * result.0 * degree - result.1.numerator.value()) % (360 * degree)
+    == 0
+
+  // A multiple of 90 degrees leaves nothing to take a sine of.
+  claim every count: Int {
+    if @numerator.value() == 90 * count * degree { result.1.is_zero() }
+  }
+
+  eighth = @denominator.mul_int(45)
+  right_angles = divide(eighth.sub(@numerator), @denominator.mul_int(90))
+  turns = divide(right_angles.quotient.neg(), Integer.from_int(4))
+  quarters = turns.remainder.to_int() else panic("a remainder of 4 is small")
+  (quarters, Ratio { ..self, numerator: eighth.sub(right_angles.remainder) })
 }

@@ -32,3 +32,11 @@ test "arithmetic agrees with whole numbers of thousandths" (a: i32, b: i32) {
   expect left.plus(right.negated()) == decimal("{Int(a) - b}e-3")
   expect left.times(right) == decimal("{Int(a) * b}e-6")
 }
+
+test "an angle is split at the nearest right angle" {
+  expect whole(45).split_right_angles() == (0, whole(45))
+  expect whole(-45).split_right_angles() == (3, whole(45))
+  expect whole(-90).split_right_angles() == (3, whole(0))
+  expect decimal("539.5").split_right_angles() == (2, decimal("-0.5"))
+  expect decimal("9e300").split_right_angles() == (0, whole(0))
+}
