@@ -1,0 +1,130 @@
+// Reads the text that describes a robot. README.md has the format.
+import scan { Scanner }
+import ./axes { Axis, Direction }
+import ./ratio { Ratio }
+import ./robot { Joint, JointId, Link, LinkId, Motion, Robot, Step }
+
+// `line` is none if the mistake is in the description as a whole.
+pub data Mistake { line: Int?, message: Text }
+
+// Names go into the printed code, so they only have characters that C allows.
+const name_bytes = ascii_set_where(c => c is 'a'..='z' | 'A'..='Z' | '0'..='9' | '_')
+
+// This has letters too, so that "90deg" is refused as a whole.
+const number_bytes = ascii_set_where(c => c is 'a'..='z' | 'A'..='Z' | '0'..='9' | '.' | '+' | '-')
+
+type Reader {
+  robot: Robot = Robot {},
+  link_ids: Map<Text, LinkId> = Map(),
+  joint_ids: Map<Text, JointId> = Map(),
+}
+
+pub fn parse(text: Str) -> Robot {
+  var reader = Reader {}
+  for index, line in text.trim_prefix("\u{feff}").lines() {
+    var input = scan.new(line.cut('#').0)
+    if input.skip_to_token() is none { continue }
+    reader.read_statement(edit input) catch e {
+      fail Mistake { line: index + 1, message: e.message }
+    }
+  }
+
+  if not reader.robot.links.any(link => link.is_tool) {
+    fail Mistake { line: none, message: "there's no tool; add a line such as `tool tip on base`" }
+  }
+
+  reader.robot
+}
+
+pub fn is_name(word: Str) -> Bool {
+  word.get(0) is some(first) and first.is_letter() and word.bytes.all(c => name_bytes.has(c))
+}
+
+fn Reader.read_statement(edit self, edit input: Scanner) {
+  match input.eat_word(name_bytes) {
+    "link" => @read_link(edit input, is_tool: false)
+    "tool" => @read_link(edit input, is_tool: true)
+    "move" => @add_step(read_fixed_step(edit input, :slide), input)
+    "turn" => @add_step(read_fixed_step(edit input, :turn), input)
+    "sliding" => @read_joint(edit input, :slide, "along")
+    "turning" => @read_joint(edit input, :turn, "about")
+    else => fail input.error("expected link, tool, move, turn, sliding or turning")
+  }
+
+  if input.skip_to_token() is not none { fail input.error("expected the end of the line") }
+}
+
+fn Reader.read_link(edit self, edit input: Scanner, is_tool: Bool) {
+  name = read_name(edit input)
+  if name == "base" or @link_ids.has(name) { fail input.error("`{name}` is already a link") }
+  read_keyword(edit input, "on")
+  parent_name = read_name(edit input)
+  parent = @link_ids.get(parent_name)
+  if parent is none and parent_name != "base" {
+    fail input.error("there's no link named `{parent_name}` above this line")
+  }
+
+  @robot.links.push(Link { name, parent, is_tool })
+  @link_ids[name] = LinkId.at(@robot.links, @robot.links.size - 1)
+}
+
+fn Reader.read_joint(edit self, edit input: Scanner, motion: Motion, preposition: Str) {
+  name = read_name(edit input)
+  if @joint_ids.has(name) { fail input.error("`{name}` is already a joint") }
+  read_keyword(edit input, preposition)
+  direction = read_direction(edit input)
+  @robot.joints.push(Joint { name, motion })
+  id = JointId.at(@robot.joints, @robot.joints.size - 1)
+  @joint_ids[name] = id
+  @add_step(Step { motion, direction, amount: :joint(id) }, input)
+}
+
+fn Reader.add_step(edit self, take step: Step, input: Scanner) {
+  edit link = @robot.links.last() else fail input.error("a step has to follow a link or a tool")
+  link.steps.push(step)
+}
+
+fn read_fixed_step(edit input: Scanner, motion: Motion) -> Step {
+  direction = read_direction(edit input)
+  Step { motion, direction, amount: :fixed(read_number(edit input)) }
+}
+
+fn read_direction(edit input: Scanner) -> Direction {
+  is_negative = input.eat_token("-")
+  axis = Axis.from_name(input.eat_word(name_bytes))
+    else fail input.error("expected x, y, z, -x, -y or -z")
+  Direction { axis, is_negative }
+}
+
+fn read_keyword(edit input: Scanner, keyword: Str) {
+  if input.eat_word(name_bytes) != keyword { fail input.error("expected `{keyword}`") }
+}
+
+fn read_name(edit input: Scanner) -> Text {
+  name = input.eat_word(name_bytes)
+  if not is_name(name) {
+    fail input.error("expected a name, which starts with a letter")
+  }
+
+  name
+}
+
+// Reads a decimal, or a fraction such as 360/7.
+fn read_number(edit input: Scanner) -> Ratio {
+  numerator = read_decimal(edit input)
+  if not input.eat_token("/") { return numerator }
+  fraction =
+    numerator.divided_by(read_decimal(edit input)) else fail input.error("division by zero")
+  if not fraction.is_zero()
+      and not F64.smallest_normal() <= fraction.to_float().abs() <= F64.max_value() {
+    fail input.error("this fraction isn't a number that a double can hold")
+  }
+
+  fraction
+}
+
+fn read_decimal(edit input: Scanner) -> Ratio {
+  word = input.eat_word(number_bytes)
+  if word.is_empty() { fail input.error("expected a number") }
+  ratio.from_decimal(word) else fail input.error("`{word}` isn't a number that a double can hold")
+}
