@@ -1,0 +1,71 @@
+// Plain multiplication of 4 by 4 matrices, one for each step. The formulas are checked against
+// this, so it stays obvious, and shares none of their simplifying.
+import ./robot { Step }
+
+pub type Point = [F64; 3]
+type Matrix = [[F64; 4]; 4]
+
+const identity: Matrix = [
+  [1.0, 0.0, 0.0, 0.0],
+  [0.0, 1.0, 0.0, 0.0],
+  [0.0, 0.0, 1.0, 0.0],
+  [0.0, 0.0, 0.0, 1.0],
+]
+
+// A pose has a value for each of the robot's joints.
+pub fn position(chain: [Step], pose: [F64]) -> Point {
+  var product = identity
+  for step in chain { product = multiply(product, step_matrix(step, pose)) }
+  translation(product)
+}
+
+fn step_matrix(step: Step, pose: [F64]) -> Matrix {
+  amount = amount_of(step, pose)
+  [x, y, z] = unit_vector(step)
+  match step.motion {
+    :slide => [
+      [1.0, 0.0, 0.0, x * amount],
+      [0.0, 1.0, 0.0, y * amount],
+      [0.0, 0.0, 1.0, z * amount],
+      [0.0, 0.0, 0.0, 1.0],
+    ]
+    :turn => {
+      (c, s) = (amount.cos_full_range(), amount.sin_full_range())
+      [
+        [c + x * x * (1.0 - c), -z * s, y * s, 0.0],
+        [z * s, c + y * y * (1.0 - c), -x * s, 0.0],
+        [-y * s, x * s, c + z * z * (1.0 - c), 0.0],
+        [0.0, 0.0, 0.0, 1.0],
+      ]
+    }
+  }
+}
+
+// Returns a length, or an angle in radians.
+fn amount_of(step: Step, pose: [F64]) -> F64 {
+  match (step.amount, step.motion) {
+    (:joint(id), _) => pose[Int(id)]
+    (:fixed(length), :slide) => length.to_float()
+    (:fixed(degrees), :turn) => degrees.to_float().to_radians()
+  }
+}
+
+fn unit_vector(step: Step) -> Point {
+  sign = if step.direction.is_negative { -1.0 } else { 1.0 }
+  var vector = [0.0; 3]
+  vector[Int(step.direction.axis)] = sign
+  vector
+}
+
+fn multiply(left: Matrix, right: Matrix) -> Matrix {
+  var product = [[0.0; 4]; 4]
+  for row in 0..4 {
+    for column in 0..4 {
+      for k in 0..4 { product[row][column] += left[row][k] * right[k][column] }
+    }
+  }
+
+  product
+}
+
+fn translation(matrix: Matrix) -> Point { [matrix[0][3], matrix[1][3], matrix[2][3]] }
