@@ -1,0 +1,42 @@
+// Exact sums of joints and a constant, such as shoulder - 2 * elbow + 30. Every angle and every
+// length in a chain is one of these.
+import ./ratio { Ratio }
+import ./robot { JointId }
+
+pub data Term { joint: JointId, factor: Ratio }
+
+// The terms are in order of their joints, and no factor is zero, so `==` compares values. In an
+// angle, the constant is in degrees and the terms are in radians.
+pub type Linear { pub readonly terms: List<Term>, pub readonly constant: Ratio }
+
+pub fn of_constant(take constant: Ratio) -> Linear { Linear { terms: [], constant } }
+pub fn zero() -> Linear { of_constant(ratio.whole(0)) }
+
+pub fn of_joint(joint: JointId) -> Linear {
+  Linear { terms: [Term { joint, factor: ratio.whole(1) }], constant: ratio.whole(0) }
+}
+
+pub fn Linear.is_zero(self) -> Bool { @terms.is_empty() and @constant.is_zero() }
+pub fn Linear.with_constant(self, take constant: Ratio) -> Linear { Linear { ..self, constant } }
+
+pub fn Linear.negated(self) -> Linear {
+  Linear {
+    terms: @terms.map(term => Term { ..term, factor: term.factor.negated() }),
+    constant: @constant.negated(),
+  }
+}
+
+pub fn Linear.plus(self, other: Linear) -> Linear {
+  var terms = copy @terms
+  for term in other.terms {
+    at = terms.partition_point(earlier => earlier.joint < term.joint)
+    if at < terms.size and terms[at].joint == term.joint {
+      terms[at].factor = terms[at].factor.plus(term.factor)
+    } else {
+      terms.insert(at, term)
+    }
+  }
+
+  terms.retain(term => not term.factor.is_zero())
+  Linear { terms, constant: @constant.plus(other.constant) }
+}
