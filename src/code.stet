@@ -1,0 +1,74 @@
+// Straight-line code in which nothing is computed twice.
+import ./robot { JointId }
+
+// An operand is the position of an earlier line.
+pub type Operation =
+  | input(JointId)
+  | number(bits: u64)  // A double, kept as bits so that it can be in a Map's key.
+  | sum(Size, Size)
+  | difference(Size, Size)
+  | product(Size, Size)
+  | sine(Size)
+  | cosine(Size)
+
+pub fn Operation.operands(self) -> List<Size> {
+  match self {
+    :input(_) | :number(_) => []
+    :sum(a, b) | :difference(a, b) | :product(a, b) => [a, b]
+    :sine(a) | :cosine(a) => [a]
+  }
+}
+
+pub type Code { pub readonly lines: List<Operation>, positions: Map<Operation, Size> }
+  claim every at, operation in @lines { @positions.get(operation) == at }
+  claim every operation, at in @positions { at < @lines.size and @lines[at] == operation }
+
+  // Nothing is used before it's computed.
+  claim every at, operation in @lines { operation.operands().all(operand => operand < at) }
+
+pub proof fn nothing_is_computed_twice(code: Code, a: Size, b: Size) {
+  require a < b < code.lines.size
+  claim code.lines[a] != code.lines[b]
+}
+
+pub fn Code.new() -> Code { Code { lines: [], positions: Map() } }
+pub fn Code.find(self, operation: Operation) -> Size? { @positions.get(operation) }
+
+// Returns the line that computes `operation`, and adds it if there's none yet.
+pub fn Code.line_for(edit self, operation: Operation) -> Size {
+  require operation.operands().all(operand => operand < @lines.size)
+  claim result < @lines.size and @lines[result] == operation
+  claim (old @lines).is_prefix_of(@lines)
+
+  if @find(operation) is some(line) { return line }
+  @positions[operation] = @lines.size
+  @lines.push(operation)
+  @lines.size - 1
+}
+
+// Returns every line's value at a pose, which has a value for each joint.
+pub fn Code.evaluate(self, pose: [F64]) -> List<F64> {
+  var values = List<F64>()
+  for operation in @lines {
+    values.push(match operation {
+      :input(joint) => pose[Int(joint)]
+      :number(bits) => F64.from_bits(bits)
+      :sum(a, b) => values[a] + values[b]
+      :difference(a, b) => values[a] - values[b]
+      :product(a, b) => values[a] * values[b]
+      :sine(a) => values[a].sin_full_range()
+      :cosine(a) => values[a].cos_full_range()
+    })
+  }
+
+  values
+}
+
+test "asking again adds no line" {
+  var code = Code()
+  two = code.line_for(:number(F64(2).bits()))
+  sine = code.line_for(:sine(two))
+  _ = code.line_for(:difference(two, sine))
+  expect code.line_for(:sine(two)) == sine
+  expect code.evaluate([]) == [2.0, F64(2).sin(), 2.0 - F64(2).sin()]
+}
