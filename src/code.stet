@@ -1,4 +1,5 @@
 // Straight-line code in which nothing is computed twice.
+import graph
 import ./robot { JointId }
 
 // An operand is the position of an earlier line.
@@ -44,6 +45,31 @@ pub fn Code.line_for(edit self, operation: Operation) -> Size {
   @positions[operation] = @lines.size
   @lines.push(operation)
   @lines.size - 1
+}
+
+// Returns the lines that `wanted` depend on, themselves included, in order.
+pub fn Code.needed_for(self, wanted: [Size]) -> List<Size> {
+  graph.reachable(wanted, line => @lines[line].operands()).keys().sorted()
+}
+
+// Copies just the lines that `wanted` depend on, and returns where each of them now is.
+pub fn Code.copy_from(edit self, draft: Code, wanted: [Size]) -> Map<Size, Size> {
+  var moved = Map<Size, Size>()
+  for line in draft.needed_for(wanted) {
+    copied = @line_for(match draft.lines[line] {
+      :input(joint) => :input(joint)
+      :number(bits) => :number(bits)
+      :sum(a, b) => :sum(moved[a], moved[b])
+      :difference(a, b) => :difference(moved[a], moved[b])
+      :product(a, b) => :product(moved[a], moved[b])
+      :sine(a) => :sine(moved[a])
+      :cosine(a) => :cosine(moved[a])
+    })
+
+    moved[line] = copied
+  }
+
+  moved
 }
 
 // Returns every line's value at a pose, which has a value for each joint.

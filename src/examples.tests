@@ -1,4 +1,5 @@
 // Helpers for the tests of several modules.
+import random
 import ./description
 import ./matrices { Point }
 import ./robot { Robot }
@@ -10,4 +11,43 @@ pub fn arm(steps: Str) -> Robot {
 
 pub fn is_near(a: Point, b: Point, tolerance: F64 = 1e-12) -> Bool {
   [0, 1, 2].all(axis => (a[axis] - b[axis]).abs() <= tolerance)
+}
+
+// There are few of each, so that steps often cancel or add up to right angles.
+const directions: List<Text> = ["x", "y", "z", "z", "-x", "-y", "-z"]
+const lengths: List<Text> = ["0", "1", "-1", "0.1", "0.2", "-0.3", "2/3", "2"]
+const right_angles: List<Text> = ["0", "90", "-90", "180", "270", "-450"]
+const other_angles: List<Text> = ["30", "60", "-30", "45", "135", "0.01", "360/7"]
+
+fn pick(edit rng: random.Rng, choices: [Text]) -> Text { choices[rng.below(choices.size)] }
+
+// Describes a branching robot with at least one tool.
+pub fn random_description(seed: u32, only_right_angles: Bool = false) -> Text {
+  var rng = random.new(seed), text = "", parents: List<Text> = ["base"], joint_count = 0
+  link_count = 1 + rng.below(6)
+  for link in 0..link_count {
+    kind = if link == link_count - 1 or rng.chance(0.3) { "tool" } else { "link" }
+    text.add("{kind} l{link} on {pick(edit rng, parents.last_items(2))}\n")
+    parents.push("l{link}")
+    for _ in 0..rng.below(7) {
+      direction = pick(edit rng, directions)
+      choice = rng.below(if only_right_angles { 6 } else { 10 })
+      text.add(match choice {
+        0..=2 => "move {direction} {pick(edit rng, lengths)}\n"
+        3..=4 => "turn {direction} {pick(edit rng, right_angles)}\n"
+        5 => "sliding j{joint_count} along {direction}\n"
+        6..=8 => "turning j{joint_count} about {direction}\n"
+        else => "turn {direction} {pick(edit rng, other_angles)}\n"
+      })
+
+      if 5 <= choice <= 8 { joint_count += 1 }
+    }
+  }
+
+  text
+}
+
+pub fn random_pose(robot: Robot, seed: u32) -> List<F64> {
+  var rng = random.stream(seed, 1)
+  robot.joints.map(_ => rng.float() * 8.0 - 4.0)
 }

@@ -1,0 +1,55 @@
+import ./description
+import ./examples { arm, is_near, random_description, random_pose }
+import ./matrices { Point }
+
+fn point(vector: [Output; 3], values: [F64]) -> Point {
+  arrays.map(vector, output => output.value(values))
+}
+
+test "positions agree with the matrices" (seed: u32) {
+  robot = description.parse(random_description(seed))
+  formulas = derive(robot)
+  pose = random_pose(robot, seed)
+  values = formulas.code.evaluate(pose)
+  for at, tool in robot.tools() {
+    expect is_near(point(formulas.tools[at].position, values), matrices.position(tool.chain, pose))
+  }
+}
+
+test "no line is unused, and none adds a zero or multiplies by a zero or a one" (seed: u32) {
+  formulas = derive(description.parse(random_description(seed)))
+  lines = formulas.code.lines
+  expect formulas.code.needed_for(formulas.tools.flat_map(tool => tool.lines())).size == lines.size
+  for line in lines {
+    expect not line.operands().any(operand => lines[operand] == :number(F64(0).bits()))
+    if line is :product(a, b) {
+      expect not [a, b].any(operand => lines[operand] == :number(F64(1).bits()))
+    }
+  }
+}
+
+test "no two sines or cosines are the same, even apart from their signs" (seed: u32) {
+  robot = description.parse(random_description(seed))
+  code = derive(robot).code
+  values = code.evaluate(random_pose(robot, seed))
+  var sizes = List<F64>()
+  for at, line in code.lines {
+    if line is not :sine(_) | :cosine(_) { continue }
+    expect not sizes.any(size => size.is_near(values[at].abs(), 1e-14))
+    sizes.push(values[at].abs())
+  }
+}
+
+test "with only right angles, nothing is multiplied, and no zero is nearly zero" (seed: u32) {
+  code = derive(description.parse(random_description(seed, only_right_angles: true))).code
+  for line in code.lines {
+    expect line is not :product(_, _) | :sine(_) | :cosine(_)
+    if line is :number(bits) { expect bits == 0 or F64.from_bits(bits) > 0.01 }
+  }
+}
+
+test "a planar arm takes one sine and one cosine for each link" {
+  code = derive(arm("turning a about z, move x 3, turning b about z, move x 2")).code
+  expect code.lines.count(line => line is :sine(_) | :cosine(_)) == 4
+  expect code.lines.count(line => line is :product(_, _)) == 4
+}
