@@ -7,6 +7,12 @@ import ./robot { Joint, JointId, Link, LinkId, Motion, Robot, Step }
 // `line` is none if the mistake is in the description as a whole.
 pub data Mistake { line: Int?, message: Text }
 
+pub Mistake is Shown {
+  fn text(self) -> Text {
+    if @line is some(line) { "line {line}: {@message}" } else { @message }
+  }
+}
+
 // Names go into the printed code, so they only have characters that C allows.
 const name_bytes = ascii_set_where(c => c is 'a'..='z' | 'A'..='Z' | '0'..='9' | '_')
 

@@ -1,0 +1,32 @@
+import ./examples { arm }
+
+fn printed(steps: Str) -> Text {
+  robot = arm(steps)
+  print(robot, formulas.derive(robot), "arm")
+}
+
+test "fixed right angles print as exact zeros and ones" {
+  expect printed("turn z 90, turn y 30.1, turn y 59.9, move x 1").contains("""
+        out->tool_tip.position[0] = 0.0;
+        out->tool_tip.position[1] = 0.0;
+        out->tool_tip.position[2] = -1.0;
+    """)
+}
+
+test "sums are bracketed under a minus sign and in a product" {
+  expect printed("sliding a along -x, move -x 2").contains("[0] = -(in->q_a + 2.0);")
+  expect printed("turning a about z, sliding b along x, move x 2").contains("in->q_b + 2.0;")
+  expect printed("turn z 60, sliding b along x, move x 2").contains("[0] = 0.5 * t1;")
+}
+
+test "a robot with no joints takes none" {
+  expect printed("move x 1").contains("void arm_kinematics(struct arm_tools *out)")
+  expect not printed("move x 1").contains("arm_joints")
+}
+
+test "a literal is a double, with every digit" (number: F64) {
+  if number.is_finite() {
+    text = literal(number.abs())
+    expect text.to_float() == number.abs() and text.parse_digits(10) is none
+  }
+}
