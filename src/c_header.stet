@@ -3,7 +3,7 @@
 //
 // Every name from the description gets a prefix, since it might be a keyword or a macro in C.
 import ./code { Operation }
-import ./formulas { Formulas, Output }
+import ./formulas { Formulas, Output, Rate }
 import ./robot { Robot }
 
 // A piece that's used once is written where it's used, unless it's longer than this.
@@ -31,7 +31,7 @@ pub fn print(robot: Robot, formulas: Formulas, name: Str) -> Text {
 
     #include <math.h>
 
-    {joints_struct(robot, name)}{tools_struct(formulas, name)}
+    {joints_struct(robot, name)}{tools_struct(robot, formulas, name)}
     static inline void {name}_kinematics({parameters}struct {name}_tools *out)
     \{
     {body(robot, formulas)}}
@@ -56,15 +56,23 @@ fn joints_struct(robot: Robot, name: Str) -> Text {
   text + "};\n\n"
 }
 
-fn tools_struct(formulas: Formulas, name: Str) -> Text {
-  var text = "// Each vector is x, y and z in the base's frame.\nstruct {name}_tools \{\n"
+fn tools_struct(robot: Robot, formulas: Formulas, name: Str) -> Text {
+  var text = """
+    // Each vector is x, y and z in the base's frame. per_JOINT is how fast the position changes with
+    // that joint, for each radian or unit of length.
+    struct {name}_tools \{
+
+    """
   for tool in formulas.tools {
     text.add("    struct \{\n        double position[3];\n")
+    for rate in tool.rates { text.add("        double {rate_field(robot, rate)}[3];\n") }
     text.add("    } tool_{tool.name};\n")
   }
 
   text + "};\n"
 }
+
+fn rate_field(robot: Robot, rate: Rate) -> Text { "per_{robot.joints[rate.joint].name}" }
 
 fn body(robot: Robot, formulas: Formulas) -> Text {
   lines = formulas.code.lines
@@ -78,6 +86,9 @@ fn body(robot: Robot, formulas: Formulas) -> Text {
     printer.body.add("    // {tool.name}\n")
     for line in tool.lines() { printer.compute_through(line) }
     printer.assign("tool_{tool.name}.position", tool.position)
+    for rate in tool.rates {
+      printer.assign("tool_{tool.name}.{rate_field(robot, rate)}", rate.vector)
+    }
   }
 
   printer.body

@@ -9,11 +9,15 @@ import ./axes { Axis }
 import ./code { Code }
 import ./frames { Frame }
 import ./linear
-import ./robot { Robot, Tool }
+import ./robot { JointId, Robot, Tool }
 
 // `code` has no line that the tools don't need.
 pub data Formulas { code: Code, tools: List<ToolFormulas> }
-pub data ToolFormulas { name: Text, position: [Output; 3] }
+pub data ToolFormulas { name: Text, position: [Output; 3], rates: List<Rate> }
+
+// How fast the position changes with one joint. A tool has one for each joint in its chain.
+pub data Rate { joint: JointId, vector: [Output; 3] }
+
 pub data Output { line: Size, is_negated: Bool }
 
 type Vector = [Value; 3]
@@ -33,10 +37,14 @@ pub fn derive(robot: Robot) -> Formulas {
 }
 
 // Returns the lines that hold the tool's results.
-pub fn ToolFormulas.lines(self) -> List<Size> { @position.map(output => output.line) }
+pub fn ToolFormulas.lines(self) -> List<Size> {
+  @position.map(output => output.line)
+    + @rates.flat_map(rate => rate.vector.map(output => output.line))
+}
 
 fn ToolFormulas.renumbered(self, moved: Map<Size, Size>) -> ToolFormulas {
-  ToolFormulas { ..self, position: renumber(@position, moved) }
+  rates = @rates.map(rate => Rate { ..rate, vector: renumber(rate.vector, moved) })
+  ToolFormulas { ..self, position: renumber(@position, moved), rates }
 }
 
 fn renumber(vector: [Output; 3], moved: Map<Size, Size>) -> [Output; 3] {
@@ -52,7 +60,17 @@ fn derive_tool(edit code: Code, tool: Tool) -> ToolFormulas {
   chain = frames.of_chain(tool.chain)
   rotations = chain.map(frame => algebra.of_angle(edit code, frame.turn?.angle else linear.zero()))
   travel = travel_by_frame(edit code, chain, rotations)
-  ToolFormulas { name: tool.name, position: outputs(edit code, travel[0]) }
+  position = outputs(edit code, travel[0])
+  rates = moving_joints(tool).map(joint => {
+    rate = rate_of_travel(edit code, chain, rotations, travel, joint)
+    Rate { joint, vector: outputs(edit code, rate) }
+  })
+
+  ToolFormulas { name: tool.name, position, rates }
+}
+
+fn moving_joints(tool: Tool) -> List<JointId> {
+  tool.chain.filter_map(step => if step.amount is :joint(id) { id } else { none })
 }
 
 // Returns how far the chain travels in each frame and those below it, along the axes of the frame's
@@ -68,6 +86,38 @@ fn travel_by_frame(edit code: Code, chain: [Frame], rotations: [Rotation]) -> Li
   }
 
   travel
+}
+
+// The derivative of `travel_by_frame`. Where w = R(a) v, w' = R(a) v' + a' (axis × w), and since
+// w is already known, the second term takes no new products.
+fn rate_of_travel(
+  edit code: Code,
+  chain: [Frame],
+  rotations: [Rotation],
+  travel: [Vector],
+  joint: JointId,
+) -> Vector {
+  var rates = List.filled(chain.size, zero_vector)
+  for at, frame in reverse chain {
+    own = arrays.map(frame.offset, length => algebra.constant(length.factor_of(joint).to_float()))
+    rates[at] = add(edit code, own, rates[at])
+    turn = frame.turn else continue
+    carried = rotate(edit code, rates[at], turn.axis, rotations[at])
+    swept = sweep(travel[at], turn.axis, turn.angle.factor_of(joint).to_float())
+    rates[at] = add(edit code, swept, carried)
+    rates[turn.parent] = add(edit code, rates[at], rates[turn.parent])
+  }
+
+  rates[0]
+}
+
+// Returns the velocity of a vector's end, as it turns about an axis.
+fn sweep(vector: Vector, about: Axis, speed: F64) -> Vector {
+  (u, v) = (Int(about.next), Int(about.next.next))
+  var velocity = zero_vector
+  velocity[u] = vector[v].scaled(-speed)
+  velocity[v] = vector[u].scaled(speed)
+  velocity
 }
 
 fn add(edit code: Code, a: Vector, b: Vector) -> Vector {

@@ -6,13 +6,18 @@ fn point(vector: [Output; 3], values: [F64]) -> Point {
   arrays.map(vector, output => output.value(values))
 }
 
-test "positions agree with the matrices" (seed: u32) {
+test "positions and rates agree with the matrices" (seed: u32) {
   robot = description.parse(random_description(seed))
   formulas = derive(robot)
   pose = random_pose(robot, seed)
   values = formulas.code.evaluate(pose)
   for at, tool in robot.tools() {
     expect is_near(point(formulas.tools[at].position, values), matrices.position(tool.chain, pose))
+    var rates = List.filled(pose.size, [0.0; 3])
+    for rate in formulas.tools[at].rates { rates[Int(rate.joint)] = point(rate.vector, values) }
+    for joint, expected in matrices.rates(tool.chain, pose) {
+      expect is_near(rates[joint], expected)
+    }
   }
 }
 
@@ -48,7 +53,7 @@ test "with only right angles, nothing is multiplied, and no zero is nearly zero"
   }
 }
 
-test "a planar arm takes one sine and one cosine for each link" {
+test "a planar arm takes one sine and one cosine for each link, and its rates come free" {
   code = derive(arm("turning a about z, move x 3, turning b about z, move x 2")).code
   expect code.lines.count(line => line is :sine(_) | :cosine(_)) == 4
   expect code.lines.count(line => line is :product(_, _)) == 4

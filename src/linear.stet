@@ -19,6 +19,12 @@ pub fn of_joint(joint: JointId) -> Linear {
 pub fn Linear.is_zero(self) -> Bool { @terms.is_empty() and @constant.is_zero() }
 pub fn Linear.with_constant(self, take constant: Ratio) -> Linear { Linear { ..self, constant } }
 
+// Returns how fast the sum changes with this joint.
+pub fn Linear.factor_of(self, joint: JointId) -> Ratio {
+  at = @terms.partition_point(earlier => earlier.joint < joint)
+  if @terms.get(at) is some(term) and term.joint == joint { term.factor } else { ratio.whole(0) }
+}
+
 pub fn Linear.negated(self) -> Linear {
   Linear {
     terms: @terms.map(term => Term { ..term, factor: term.factor.negated() }),

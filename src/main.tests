@@ -23,10 +23,13 @@ const planar_header = """
       double q_elbow;  // radians
   };
 
-  // Each vector is x, y and z in the base's frame.
+  // Each vector is x, y and z in the base's frame. per_JOINT is how fast the position changes with
+  // that joint, for each radian or unit of length.
   struct arm_tools \{
       struct \{
           double position[3];
+          double per_shoulder[3];
+          double per_elbow[3];
       } tool_tip;
   };
 
@@ -38,9 +41,19 @@ const planar_header = """
       const double t1 = in->q_shoulder + in->q_elbow;
       const double s1 = sin(t1);
       const double c1 = cos(t1);
-      out->tool_tip.position[0] = 0.4 * c_shoulder + 0.25 * c1;
-      out->tool_tip.position[1] = 0.4 * s_shoulder + 0.25 * s1;
+      const double t2 = 0.25 * c1;
+      const double t3 = 0.4 * c_shoulder + t2;
+      const double t4 = 0.25 * s1;
+      const double t5 = 0.4 * s_shoulder + t4;
+      out->tool_tip.position[0] = t3;
+      out->tool_tip.position[1] = t5;
       out->tool_tip.position[2] = 0.0;
+      out->tool_tip.per_shoulder[0] = -t5;
+      out->tool_tip.per_shoulder[1] = t3;
+      out->tool_tip.per_shoulder[2] = 0.0;
+      out->tool_tip.per_elbow[0] = -t4;
+      out->tool_tip.per_elbow[1] = t2;
+      out->tool_tip.per_elbow[2] = 0.0;
   }
 
   #endif

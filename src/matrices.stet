@@ -19,6 +19,26 @@ pub fn position(chain: [Step], pose: [F64]) -> Point {
   translation(product)
 }
 
+// Returns how fast the chain's end moves for each joint in the pose, if that joint moves alone. By
+// the product rule, that's the same product with the joint's matrix replaced by its derivative.
+pub fn rates(chain: [Step], pose: [F64]) -> List<Point> {
+  matrices = chain.map(step => step_matrix(step, pose))
+  var before: List<Matrix> = [identity]
+  for at, matrix in matrices { before.push(multiply(before[at], matrix)) }
+
+  var by_joint = List.filled(pose.size, [0.0; 3]), after = identity
+  for at, step in reverse chain {
+    if step.amount is :joint(id) {
+      by_joint[Int(id)] =
+        translation(multiply(multiply(before[at], step_derivative(step, pose)), after))
+    }
+
+    after = multiply(matrices[at], after)
+  }
+
+  by_joint
+}
+
 fn step_matrix(step: Step, pose: [F64]) -> Matrix {
   amount = amount_of(step, pose)
   [x, y, z] = unit_vector(step)
@@ -36,6 +56,23 @@ fn step_matrix(step: Step, pose: [F64]) -> Matrix {
         [z * s, c + y * y * (1.0 - c), -x * s, 0.0],
         [-y * s, x * s, c + z * z * (1.0 - c), 0.0],
         [0.0, 0.0, 0.0, 1.0],
+      ]
+    }
+  }
+}
+
+fn step_derivative(step: Step, pose: [F64]) -> Matrix {
+  amount = amount_of(step, pose)
+  [x, y, z] = unit_vector(step)
+  match step.motion {
+    :slide => [[0.0, 0.0, 0.0, x], [0.0, 0.0, 0.0, y], [0.0, 0.0, 0.0, z], [0.0, 0.0, 0.0, 0.0]]
+    :turn => {
+      (c, s) = (amount.cos_full_range(), amount.sin_full_range())
+      [
+        [-s + x * x * s, -z * c, y * c, 0.0],
+        [z * c, -s + y * y * s, -x * c, 0.0],
+        [-y * c, x * c, -s + z * z * s, 0.0],
+        [0.0, 0.0, 0.0, 0.0],
       ]
     }
   }

@@ -1,4 +1,6 @@
-import ./examples { arm, is_near }
+import arrays
+import ./description
+import ./examples { arm, is_near, random_description, random_pose }
 
 fn tip(steps: Str, pose: [F64]) -> Point { position(arm(steps).tools()[0].chain, pose) }
 
@@ -15,4 +17,18 @@ test "a polar arm gives the textbook's spherical coordinates" {
     tip("move z 3, turning a about z, turning b about y, sliding c along z", [around, down, out]),
     [out * down.sin() * around.cos(), out * down.sin() * around.sin(), 3.0 + out * down.cos()],
   )
+}
+
+test "a rate is how far the tool moves when its joint is nudged" (seed: u32) {
+  robot = description.parse(random_description(seed))
+  pose = random_pose(robot, seed)
+  for tool in robot.tools() {
+    for joint, rate in rates(tool.chain, pose) {
+      var ahead = copy pose, behind = copy pose
+      ahead[joint] += 1e-5
+      behind[joint] -= 1e-5
+      (to, from) = (position(tool.chain, ahead), position(tool.chain, behind))
+      expect is_near(rate, arrays.map([0, 1, 2], axis => (to[axis] - from[axis]) / 2e-5), 1e-7)
+    }
+  }
 }
