@@ -45,6 +45,7 @@ fn joints_struct(robot: Robot, name: Str) -> Text {
   if robot.joints.is_empty() { return "" }  // C has no empty structs.
   var text = "struct {name}_joints \{\n"
   for joint in robot.joints {
+    if joint.is_geared() { continue }
     unit = match joint.motion {
       :turn => "radians"
       :slide => "length"

@@ -30,3 +30,10 @@ test "a literal is a double, with every digit" (number: F64) {
     expect text.to_float() == number.abs() and text.parse_digits(10) is none
   }
 }
+
+test "a geared joint is neither an input nor a rate" {
+  text = printed("turning screw about x, sliding nut along x, gear nut = 0.002 * screw")
+  expect text.contains("position[0] = 0.002 * in->q_screw;")
+  expect text.contains("per_screw[0] = 0.002;")
+  expect not text.contains("nut")
+}

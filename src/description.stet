@@ -1,8 +1,9 @@
 // Reads the text that describes a robot. README.md has the format.
+import graph
 import scan { Scanner }
 import ./axes { Axis, Direction }
 import ./ratio { Ratio }
-import ./robot { Joint, JointId, Link, LinkId, Motion, Robot, Step }
+import ./robot { Driver, Joint, JointId, Link, LinkId, Motion, Robot, Step }
 
 // `line` is none if the mistake is in the description as a whole.
 pub data Mistake { line: Int?, message: Text }
@@ -23,18 +24,24 @@ type Reader {
   robot: Robot = Robot {},
   link_ids: Map<Text, LinkId> = Map(),
   joint_ids: Map<Text, JointId> = Map(),
+  gears: Map<Text, Gear> = Map(),  // By the geared joint's name.
 }
+
+// A gear may name joints that come later, so its names are looked up at the end.
+data Gear { line: Int, drivers: List<(Text, Ratio)> }
 
 pub fn parse(text: Str) -> Robot {
   var reader = Reader {}
   for index, line in text.trim_prefix("\u{feff}").lines() {
     var input = scan.new(line.cut('#').0)
     if input.skip_to_token() is none { continue }
-    reader.read_statement(edit input) catch e {
+    reader.read_statement(edit input, index + 1) catch e {
       fail Mistake { line: index + 1, message: e.message }
     }
   }
 
+  reader.connect_gears()
+  reader.order_joints()
   if not reader.robot.links.any(link => link.is_tool) {
     fail Mistake { line: none, message: "there's no tool; add a line such as `tool tip on base`" }
   }
@@ -46,7 +53,7 @@ pub fn is_name(word: Str) -> Bool {
   word.get(0) is some(first) and first.is_letter() and word.bytes.all(c => name_bytes.has(c))
 }
 
-fn Reader.read_statement(edit self, edit input: Scanner) {
+fn Reader.read_statement(edit self, edit input: Scanner, line: Int) {
   match input.eat_word(name_bytes) {
     "link" => @read_link(edit input, is_tool: false)
     "tool" => @read_link(edit input, is_tool: true)
@@ -54,7 +61,8 @@ fn Reader.read_statement(edit self, edit input: Scanner) {
     "turn" => @add_step(read_fixed_step(edit input, :turn), input)
     "sliding" => @read_joint(edit input, :slide, "along")
     "turning" => @read_joint(edit input, :turn, "about")
-    else => fail input.error("expected link, tool, move, turn, sliding or turning")
+    "gear" => @read_gear(edit input, line)
+    else => fail input.error("expected link, tool, move, turn, sliding, turning or gear")
   }
 
   if input.skip_to_token() is not none { fail input.error("expected the end of the line") }
@@ -88,6 +96,55 @@ fn Reader.read_joint(edit self, edit input: Scanner, motion: Motion, preposition
 fn Reader.add_step(edit self, take step: Step, input: Scanner) {
   edit link = @robot.links.last() else fail input.error("a step has to follow a link or a tool")
   link.steps.push(step)
+}
+
+fn Reader.read_gear(edit self, edit input: Scanner, line: Int) {
+  name = read_name(edit input)
+  if @gears.has(name) { fail input.error("`{name}` is already geared") }
+  if not input.eat_token("=") { fail input.error("expected `=`") }
+  var drivers: List<(Text, Ratio)> = [read_driver(edit input)]
+  while input.skip_to_token() is some('+' | '-') { drivers.push(read_driver(edit input)) }
+  @gears[name] = Gear { line, drivers }
+}
+
+// Reads a term such as "elbow", "+ elbow" or "- 1/3 * elbow".
+fn read_driver(edit input: Scanner) -> (Text, Ratio) {
+  is_negative = not input.eat_token("+") and input.eat_token("-")
+  var factor = ratio.whole(1)
+  if input.skip_to_token() is some('0'..='9' | '.') {
+    factor = read_number(edit input)
+    if not input.eat_token("*") { fail input.error("expected `*` and a joint after the ratio") }
+  }
+
+  (read_name(edit input), if is_negative { factor.negated() } else { factor })
+}
+
+fn Reader.connect_gears(edit self) {
+  for name, gear in @gears {
+    geared = @find_joint(name, gear.line)
+    @robot.joints[geared].drivers = gear.drivers.map(((driver, factor)) => {
+      Driver { joint: @find_joint(driver, gear.line), ratio: factor }
+    })
+  }
+}
+
+fn Reader.find_joint(self, name: Str, line: Int) -> JointId {
+  @joint_ids.get(name) else fail Mistake { line, message: "there's no joint named `{name}`" }
+}
+
+fn Reader.order_joints(edit self) {
+  var edges = List<(JointId, JointId)>()
+  for id: JointId, joint in @robot.joints {
+    for driver in joint.drivers { edges.push((id, driver.joint)) }
+  }
+
+  match graph.dependency_order(@joint_ids.values(), edges) {
+    :sorted(order) => @robot.drive_order = order
+    :cycle(circle) => {
+      name = @robot.joints[circle[0]].name
+      fail Mistake { line: @gears[name].line, message: "the gears make `{name}` drive itself" }
+    }
+  }
 }
 
 fn read_fixed_step(edit input: Scanner, motion: Motion) -> Step {

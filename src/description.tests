@@ -32,7 +32,7 @@ test "a file from Windows is read" {
 }
 
 const bad_lines: List<(Text, Text)> = [
-  ("slide x 1", "expected link, tool, move, turn, sliding or turning"),
+  ("slide x 1", "expected link, tool, move, turn, sliding, turning or gear"),
   ("link t on base", "`t` is already a link"),
   ("link base on t", "`base` is already a link"),
   ("link u on u", "there's no link named `u` above this line"),
@@ -49,6 +49,12 @@ const bad_lines: List<(Text, Text)> = [
   ("move x 1e200/1e-200", "this fraction isn't a number that a double can hold"),
   ("move x 1e-200/1e200", "this fraction isn't a number that a double can hold"),
   ("move x 1/0", "division by zero"),
+  ("gear q q", "expected `=`"),
+  ("gear q =", "expected a name, which starts with a letter"),
+  ("gear q = q + 90", "expected `*` and a joint after the ratio"),
+  ("gear q = r", "there's no joint named `r`"),
+  ("gear r = q", "there's no joint named `r`"),
+  ("gear q = 2 * q", "the gears make `q` drive itself"),
 ]
 
 test "a mistake is refused with its line" {
@@ -60,4 +66,19 @@ test "a step needs a link, and a robot needs a tool" {
   expect refusal("move x 1") == "1: a step has to follow a link or a tool"
   expect refusal(each("", "link a on base"))
     == "there's no tool; add a line such as `tool tip on base`"
+}
+
+const three_joints = "tool t on base\nturning a about z\nturning b about z\nsliding c along x\n"
+
+test "a gear can have several drivers, and can come before its joints" {
+  robot = parse("gear a = -b+1/4*c - 2e-1 * b\n{three_joints}gear b = c")
+  expect robot.joints[0].drivers.map(driver => (Int(driver.joint), driver.ratio.to_float()))
+    == [(1, -1.0), (2, 0.25), (1, -0.2)]
+  expect robot.drive_order.map(id => Int(id)) == [2, 1, 0]
+}
+
+test "a joint is geared once, and not in a circle" {
+  expect refusal("{three_joints}gear a = b\ngear a = c") == "6: `a` is already geared"
+  expect refusal("{three_joints}gear a = b\ngear b = c\ngear c = b")
+    == "6: the gears make `b` drive itself"
 }

@@ -18,6 +18,7 @@ const directions: List<Text> = ["x", "y", "z", "z", "-x", "-y", "-z"]
 const lengths: List<Text> = ["0", "1", "-1", "0.1", "0.2", "-0.3", "2/3", "2"]
 const right_angles: List<Text> = ["0", "90", "-90", "180", "270", "-450"]
 const other_angles: List<Text> = ["30", "60", "-30", "45", "135", "0.01", "360/7"]
+const gear_ratios: List<Text> = ["- ", "- ", "+ ", "+ 2 * ", "- 1/2 * ", "+ 0 * "]
 
 fn pick(edit rng: random.Rng, choices: [Text]) -> Text { choices[rng.below(choices.size)] }
 
@@ -44,10 +45,27 @@ pub fn random_description(seed: u32, only_right_angles: Bool = false) -> Text {
     }
   }
 
+  if only_right_angles { text } else { text + random_gears(edit rng, joint_count) }
+}
+
+// A driver may be on any link, before or after the joint that it drives.
+fn random_gears(edit rng: random.Rng, joint_count: Size) -> Text {
+  var names = List.filled_by(joint_count, joint => "j{joint}"), text = ""
+  rng.shuffle(edit names)
+  for at, name in names {
+    if at == 0 or rng.chance(0.65) { continue }
+    text.add("gear {name} =")
+    for _ in 0..=rng.below(2) {
+      text.add(" {pick(edit rng, gear_ratios)}{pick(edit rng, names[..at])}")
+    }
+
+    text.add("\n")
+  }
+
   text
 }
 
 pub fn random_pose(robot: Robot, seed: u32) -> List<F64> {
   var rng = random.stream(seed, 1)
-  robot.joints.map(_ => rng.float() * 8.0 - 4.0)
+  matrices.apply_gears(robot, robot.joints.map(_ => rng.float() * 8.0 - 4.0))
 }

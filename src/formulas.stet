@@ -8,14 +8,15 @@ import ./algebra { Rotation, Value }
 import ./axes { Axis }
 import ./code { Code }
 import ./frames { Frame }
-import ./linear
+import ./linear { Linear }
 import ./robot { JointId, Robot, Tool }
 
 // `code` has no line that the tools don't need.
 pub data Formulas { code: Code, tools: List<ToolFormulas> }
 pub data ToolFormulas { name: Text, position: [Output; 3], rates: List<Rate> }
 
-// How fast the position changes with one joint. A tool has one for each joint in its chain.
+// How fast the position changes with one joint. A tool has one for each joint that isn't geared,
+// and is in its chain or drives one that is.
 pub data Rate { joint: JointId, vector: [Output; 3] }
 
 pub data Output { line: Size, is_negated: Bool }
@@ -27,8 +28,9 @@ const zero_vector: Vector = [algebra.zero; 3]
 pub fn derive(robot: Robot) -> Formulas {
   // Simplifying leaves lines behind that nothing uses, so it's done in a draft.
   var draft = Code(), formulas = Formulas { code: Code(), tools: [] }
+  joint_values = linear.of_joints(robot)
   for tool in robot.tools() {
-    drafted = derive_tool(edit draft, tool)
+    drafted = derive_tool(edit draft, tool, joint_values)
     moved = formulas.code.copy_from(draft, drafted.lines())
     formulas.tools.push(drafted.renumbered(moved))
   }
@@ -56,12 +58,12 @@ pub fn Output.value(self, values: [F64]) -> F64 {
   if @is_negated { -values[@line] } else { values[@line] }
 }
 
-fn derive_tool(edit code: Code, tool: Tool) -> ToolFormulas {
-  chain = frames.of_chain(tool.chain)
+fn derive_tool(edit code: Code, tool: Tool, joint_values: [Linear]) -> ToolFormulas {
+  chain = frames.of_chain(tool.chain, joint_values)
   rotations = chain.map(frame => algebra.of_angle(edit code, frame.turn?.angle else linear.zero()))
   travel = travel_by_frame(edit code, chain, rotations)
   position = outputs(edit code, travel[0])
-  rates = moving_joints(tool).map(joint => {
+  rates = moving_joints(tool, joint_values).map(joint => {
     rate = rate_of_travel(edit code, chain, rotations, travel, joint)
     Rate { joint, vector: outputs(edit code, rate) }
   })
@@ -69,8 +71,14 @@ fn derive_tool(edit code: Code, tool: Tool) -> ToolFormulas {
   ToolFormulas { name: tool.name, position, rates }
 }
 
-fn moving_joints(tool: Tool) -> List<JointId> {
-  tool.chain.filter_map(step => if step.amount is :joint(id) { id } else { none })
+fn moving_joints(tool: Tool, joint_values: [Linear]) -> List<JointId> {
+  var joints = Set<JointId>()
+  for step in tool.chain {
+    :joint(id) = step.amount else continue
+    for term in joint_values[Int(id)].terms { joints.add(term.joint) }
+  }
+
+  joints.keys().sorted()
 }
 
 // Returns how far the chain travels in each frame and those below it, along the axes of the frame's

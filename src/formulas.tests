@@ -15,8 +15,11 @@ test "positions and rates agree with the matrices" (seed: u32) {
     expect is_near(point(formulas.tools[at].position, values), matrices.position(tool.chain, pose))
     var rates = List.filled(pose.size, [0.0; 3])
     for rate in formulas.tools[at].rates { rates[Int(rate.joint)] = point(rate.vector, values) }
-    for joint, expected in matrices.rates(tool.chain, pose) {
-      expect is_near(rates[joint], expected)
+    for joint, rate in rates {
+      var speeds = List.filled(pose.size, 0.0)
+      speeds[joint] = 1.0
+      speeds = matrices.apply_gears(robot, speeds)
+      expect is_near(rate, matrices.velocity(matrices.rates(tool.chain, pose), speeds))
     }
   }
 }

@@ -23,13 +23,13 @@ type Walk {
 
 // The chain ends at the sum of the frames' offsets. The first frame is the base's, which has no
 // turn, and every other comes after its parent.
-pub fn of_chain(chain: [Step]) -> List<Frame> {
+pub fn of_chain(chain: [Step], joint_values: [Linear]) -> List<Frame> {
   var walk = Walk {}
   for step in chain {
     direction = walk.right_angles.direction_of(step.direction)
     amount = match step.amount {
       :fixed(number) => linear.of_constant(number)
-      :joint(id) => linear.of_joint(id)
+      :joint(id) => joint_values[Int(id)]
     }
 
     signed = if direction.is_negative { amount.negated() } else { amount }

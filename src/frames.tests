@@ -9,7 +9,8 @@ fn show(sum: Linear) -> Text {
 
 // Shows each frame that the chain travels in, as "parent axis(angle) [offset]".
 fn simplified(steps: Str) -> List<Text> {
-  of_chain(arm(steps).tools()[0].chain)
+  robot = arm(steps)
+  of_chain(robot.tools()[0].chain, linear.of_joints(robot))
     .filter(frame => frame.offset.any(length => not length.is_zero()))
     .map(frame => {
       offset = "[{frame.offset.map(length => show(length)).join(" ")}]"
@@ -48,4 +49,14 @@ test "turns about crossed axes stay apart" {
 
 test "travel along a turn's axis doesn't depend on the turn" {
   expect simplified("turning roll about z, sliding plunge along z, move z 2") == ["[0 0 q1+2]"]
+}
+
+test "a parallelogram's far link keeps its direction" {
+  expect simplified("turning a about z, move x 2, turning b about z, move x 1, gear b = -a")
+    == ["[1 0 0]", "0 z(q0) [2 0 0]"]
+}
+
+test "gear ratios multiply and cancel exactly" {
+  joints = "turning a about z, turning b about z, turning c about z, move x 1"
+  expect simplified("{joints}, gear b = -0.7 * a, gear c = 3/7 * b") == ["[1 0 0]"]
 }

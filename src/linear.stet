@@ -1,7 +1,7 @@
 // Exact sums of joints and a constant, such as shoulder - 2 * elbow + 30. Every angle and every
 // length in a chain is one of these.
 import ./ratio { Ratio }
-import ./robot { JointId }
+import ./robot { JointId, Robot }
 
 pub data Term { joint: JointId, factor: Ratio }
 
@@ -14,6 +14,22 @@ pub fn zero() -> Linear { of_constant(ratio.whole(0)) }
 
 pub fn of_joint(joint: JointId) -> Linear {
   Linear { terms: [Term { joint, factor: ratio.whole(1) }], constant: ratio.whole(0) }
+}
+
+// Returns each joint's value, in terms of the joints that aren't geared.
+pub fn of_joints(robot: Robot) -> List<Linear> {
+  var values = List.filled(robot.joints.size, zero())
+  for id in robot.drive_order {
+    joint = robot.joints[id]
+    var value = if joint.is_geared() { zero() } else { of_joint(id) }
+    for driver in joint.drivers {
+      value = value.plus(values[Int(driver.joint)].times(driver.ratio))
+    }
+
+    values[Int(id)] = value
+  }
+
+  values
 }
 
 pub fn Linear.is_zero(self) -> Bool { @terms.is_empty() and @constant.is_zero() }
@@ -29,6 +45,14 @@ pub fn Linear.negated(self) -> Linear {
   Linear {
     terms: @terms.map(term => Term { ..term, factor: term.factor.negated() }),
     constant: @constant.negated(),
+  }
+}
+
+fn Linear.times(self, by: Ratio) -> Linear {
+  if by.is_zero() { return zero() }
+  Linear {
+    terms: @terms.map(term => Term { ..term, factor: term.factor.times(by) }),
+    constant: @constant.times(by),
   }
 }
 

@@ -1,6 +1,6 @@
 // Plain multiplication of 4 by 4 matrices, one for each step. The formulas are checked against
 // this, so it stays obvious, and shares none of their simplifying.
-import ./robot { Step }
+import ./robot { Robot, Step }
 
 pub type Point = [F64; 3]
 type Matrix = [[F64; 4]; 4]
@@ -12,7 +12,28 @@ const identity: Matrix = [
   [0.0, 0.0, 0.0, 1.0],
 ]
 
-// A pose has a value for each of the robot's joints.
+// A pose has a value for each of the robot's joints. This sets the geared ones from the others.
+// Gears are linear, so it does the same for the joints' speeds.
+pub fn apply_gears(robot: Robot, take pose: List<F64>) -> List<F64> {
+  for id in robot.drive_order {
+    joint = robot.joints[id]
+    if not joint.is_geared() { continue }
+    pose[Int(id)] = joint.drivers.sum(driver => driver.ratio.to_float() * pose[Int(driver.joint)])
+  }
+
+  pose
+}
+
+// Returns how fast the chain's end moves, given its `rates` and each joint's speed.
+pub fn velocity(by_joint: [Point], speeds: [F64]) -> Point {
+  var total = [0.0; 3]
+  for joint, rate in by_joint {
+    for axis in 0..3 { total[axis] += rate[axis] * speeds[joint] }
+  }
+
+  total
+}
+
 pub fn position(chain: [Step], pose: [F64]) -> Point {
   var product = identity
   for step in chain { product = multiply(product, step_matrix(step, pose)) }

@@ -5,13 +5,18 @@ import ./ratio { Ratio }
 pub type JointId = index of Robot.joints
 pub type LinkId = index of Robot.links
 
-pub data Robot { links: List<Link> = [], joints: List<Joint> = [] }
+// `drive_order` lists every joint, each after those that drive it.
+pub data Robot { links: List<Link> = [], joints: List<Joint> = [], drive_order: List<JointId> = [] }
 
 // A link's steps lead from its parent's end to its own. A link with no parent is on the base. A
 // parent always comes before its children in the list.
 pub data Link { name: Text, parent: LinkId?, is_tool: Bool, steps: List<Step> = [] }
 
-pub data Joint { name: Text, motion: Motion }
+// A geared joint's value is the sum of its drivers' values, each times its ratio.
+pub data Joint { name: Text, motion: Motion, drivers: List<Driver> = [] }
+pub data Driver { joint: JointId, ratio: Ratio }
+
+pub fn Joint.is_geared(self) -> Bool { not @drivers.is_empty() }
 
 // The direction is in the frame that the earlier steps have left.
 pub data Step { motion: Motion, direction: Direction, amount: Amount }
