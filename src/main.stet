@@ -1,7 +1,9 @@
 import cli
 import io
+import printf
 import system
 import ./c_header
+import ./check
 import ./description
 import ./formulas
 
@@ -10,10 +12,13 @@ type Name = Text where description.is_name(it), "must be a letter, and then lett
 // Reads a robot's description from FILE or standard input, and prints its formulas in C.
 data Options {
   file: cli.FileOrDash?,
-  name: Name = "arm",  // what the C function's and structs' names start with
+  name: Name = "arm",                // what the C function's and structs' names start with
+  samples: check.SampleCount = 100,  // how many poses to check the formulas at
 }
 
-Options is cli.Cli { file as "FILE", name as "--name NAME" }
+Options is cli.Cli {
+  file as "FILE", name as "--name NAME", samples as "--samples N"
+}
 
 // A byte that isn't UTF-8 is harmless in a comment, and is refused anywhere else.
 fn read_description(file: cli.FileOrDash?) -> Text {
@@ -21,8 +26,28 @@ fn read_description(file: cli.FileOrDash?) -> Text {
 }
 
 fn run(options: Options) {
+  // All that's printed is the C for formulas that have passed the check.
+  claim before c_header.print(checked_robot, checked, _) {
+    check.verify(checked_robot, checked, _) returned _
+  }
+
+  claim before io.write_stdout(bytes) {
+    any c_header.print returned text { bytes == text.bytes }
+  }
+
+  claim never uses Stdout except [io.write_stdout]
+
   robot = description.parse(read_description(options.file))
-  io.write_stdout(c_header.print(robot, formulas.derive(robot), options.name))
+  derived = formulas.derive(robot)
+  worst_error = check.verify(robot, derived, options.samples)
+  io.write_stdout(c_header.print(robot, derived, options.name))
+  io.print_error(summary(options.samples, worst_error))
+}
+
+fn summary(sample_count: Int, worst_error: F64) -> Text {
+  poses = sample_count.with_noun("sample pose", "sample poses")
+  error = printf.format_double(worst_error, 'g', 2)
+  "jointgen: matches plain matrix multiplication at {poses} (largest relative error {error})"
 }
 
 fn report(exit_code: u8, message: Str) -> u8 {
@@ -34,6 +59,7 @@ fn main() -> u8 {
   run(options) catch failure {
     return match failure {
       description.Mistake(mistake) => report(1, "{mistake}")
+      check.Refusal(refusal) => report(3, "no code was printed: {refusal}")
       io.Error(error) => report(2, "{error}")
     }
   }

@@ -66,11 +66,36 @@ fn with_tool(scene: fn()) {
 
 test "a description comes from a file or from standard input" with scenarios {
   with_tool(() => {
-    expected = CommandResult { stdout: planar_header }
+    expected = CommandResult {
+      stdout: planar_header,
+      stderr: "jointgen: matches plain matrix multiplication at 100 sample poses (largest relative error 2.2e-16)\n",
+    }
+
     expect run_command("planar.robot") == expected
     expect run_command("", input: planar) == expected
     expect run_command("-", input: planar) == expected
     expect run_command("planar.robot --name left").stdout == planar_header.replace("arm_", "left_")
+  })
+}
+
+test "the number of sample poses can be chosen, but the check can't be skipped" with scenarios {
+  with_tool(() => {
+    expect run_command("planar.robot --samples 7").stderr.contains("at 7 sample poses")
+    expect run_command("planar.robot --samples 0") == CommandResult {
+      exit_code: 2,
+      stderr: "jointgen: --samples: must be at least 1 (see --help)\n",
+    }
+  })
+}
+
+test "formulas that fail the check aren't printed" with scenarios {
+  with_tool(() => {
+    // The matrices take this angle as a double, which is off by many whole turns.
+    result = run_command("", input: "tool t on base\nturn z 1e30\nmove x 1")
+    expect result is CommandResult { exit_code: 3, stdout: "", .. }
+    expect result.stderr.starts_with(
+      "jointgen: no code was printed: at a sample pose, the position of `t` is [0.17"
+    )
   })
 }
 
