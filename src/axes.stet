@@ -8,6 +8,9 @@ pub table Axis | next: Axis {
   z            | :x
 }
 
+// Builds a vector from its entries, which are numbered from 0 for x.
+pub fn by_axis<T>(entry: fn(Size) -> T) -> [T; 3] { [entry(0), entry(1), entry(2)] }
+
 pub data Direction { axis: Axis, is_negative: Bool = false }
 
 // A number of right-angle turns.

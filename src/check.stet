@@ -2,10 +2,10 @@
 //
 // Each sample is a pose and a speed for every joint. The speeds differ from sample to sample, so a
 // wrong or missing rate shows up in the tool's velocity.
-import arrays
 import graph
 import math { pi }
 import random
+import ./axes { by_axis }
 import ./code { Code }
 import ./formulas { Formulas, ToolFormulas }
 import ./matrices { Point }
@@ -51,7 +51,7 @@ pub fn verify(robot: Robot, formulas: Formulas, sample_count: SampleCount) -> F6
     speeds = sample(robot, edit rng)
     values = formulas.code.evaluate(pose)
     for at, tool in tools {
-      position = arrays.map(formulas.tools[at].position, output => output.value(values))
+      position = by_axis(axis => formulas.tools[at].position[axis].value(values))
       plain_position = matrices.position(tool.chain, pose)
       worst = max(worst, compare(tool, :position, position, plain_position, extents[at].reach))
 
@@ -85,7 +85,7 @@ fn sample(robot: Robot, edit rng: random.Rng) -> List<F64> {
 }
 
 fn velocity_of(tool: ToolFormulas, values: [F64], speeds: [F64]) -> Point {
-  arrays.map([0, 1, 2], axis => {
+  by_axis(axis => {
     tool.rates.sum(rate => rate.vector[axis].value(values) * speeds[Int(rate.joint)])
   })
 }

@@ -3,9 +3,8 @@
 // It works from the tool back to the base, turning a vector at each frame. That takes four products
 // for a turn, where a matrix takes twelve, and it never builds a sin² + cos² that would then have
 // to be recognized as 1.
-import arrays
 import ./algebra { Rotation, Value }
-import ./axes { Axis }
+import ./axes { Axis, by_axis }
 import ./code { Code }
 import ./frames { Frame }
 import ./linear { Linear }
@@ -50,7 +49,7 @@ fn ToolFormulas.renumbered(self, moved: Map<Size, Size>) -> ToolFormulas {
 }
 
 fn renumber(vector: [Output; 3], moved: Map<Size, Size>) -> [Output; 3] {
-  arrays.map(vector, output => Output { ..output, line: moved[output.line] })
+  by_axis(axis => Output { ..vector[axis], line: moved[vector[axis].line] })
 }
 
 // `values` has the value of each line.
@@ -86,7 +85,7 @@ fn moving_joints(tool: Tool, joint_values: [Linear]) -> List<JointId> {
 fn travel_by_frame(edit code: Code, chain: [Frame], rotations: [Rotation]) -> List<Vector> {
   var travel = List.filled(chain.size, zero_vector)
   for at, frame in reverse chain {
-    own = arrays.map(frame.offset, length => algebra.of_length(edit code, length))
+    own = by_axis(axis => algebra.of_length(edit code, frame.offset[axis]))
     travel[at] = add(edit code, own, travel[at])
     turn = frame.turn else continue
     travel[at] = rotate(edit code, travel[at], turn.axis, rotations[at])
@@ -107,7 +106,7 @@ fn rate_of_travel(
 ) -> Vector {
   var rates = List.filled(chain.size, zero_vector)
   for at, frame in reverse chain {
-    own = arrays.map(frame.offset, length => algebra.constant(length.factor_of(joint).to_float()))
+    own = by_axis(axis => algebra.constant(frame.offset[axis].factor_of(joint).to_float()))
     rates[at] = add(edit code, own, rates[at])
     turn = frame.turn else continue
     carried = rotate(edit code, rates[at], turn.axis, rotations[at])
@@ -129,7 +128,7 @@ fn sweep(vector: Vector, about: Axis, speed: F64) -> Vector {
 }
 
 fn add(edit code: Code, a: Vector, b: Vector) -> Vector {
-  arrays.map([0, 1, 2], axis => algebra.add(edit code, a[axis], b[axis]))
+  by_axis(axis => algebra.add(edit code, a[axis], b[axis]))
 }
 
 fn rotate(edit code: Code, vector: Vector, about: Axis, by: Rotation) -> Vector {
@@ -147,8 +146,8 @@ fn dot(edit code: Code, a: [Value; 2], b: [Value; 2]) -> Value {
 }
 
 fn outputs(edit code: Code, vector: Vector) -> [Output; 3] {
-  arrays.map(vector, value => Output {
-    line: value.unsigned_line(edit code),
-    is_negated: value.factor < 0.0,
+  by_axis(axis => Output {
+    line: vector[axis].unsigned_line(edit code),
+    is_negated: vector[axis].factor < 0.0,
   })
 }

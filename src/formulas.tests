@@ -3,7 +3,7 @@ import ./examples { arm, is_near, random_description, random_pose }
 import ./matrices { Point }
 
 fn point(vector: [Output; 3], values: [F64]) -> Point {
-  arrays.map(vector, output => output.value(values))
+  by_axis(axis => vector[axis].value(values))
 }
 
 test "positions and rates agree with the matrices" (seed: u32) {

@@ -1,4 +1,4 @@
-import arrays
+import ./axes { by_axis }
 import ./description
 import ./examples { arm, is_near, random_description, random_pose }
 
@@ -28,7 +28,7 @@ test "a rate is how far the tool moves when its joint is nudged" (seed: u32) {
       ahead[joint] += 1e-5
       behind[joint] -= 1e-5
       (to, from) = (position(tool.chain, ahead), position(tool.chain, behind))
-      expect is_near(rate, arrays.map([0, 1, 2], axis => (to[axis] - from[axis]) / 2e-5), 1e-7)
+      expect is_near(rate, by_axis(axis => (to[axis] - from[axis]) / 2e-5), 1e-7)
     }
   }
 }
