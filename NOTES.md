@@ -16,3 +16,22 @@
 4. Each distinct sine or cosine is computed once, before its first use.
 5. A joint outside a tool's chain never appears in that tool's formulas, unless it drives one inside.
 6. A mistake in my description is refused with its line, and never guessed at.
+
+## Other rules that a user would notice
+- All tools share one function, so a sine that two of them need is computed once.
+- A joint in a tool's chain that can't move it, such as a roll about the tool's own axis, has a rate
+  of exactly zero, so the structs keep their fields when a length changes. A joint whose gear ratios
+  cancel to zero drives nothing, and gives the tool no rate.
+- A gear has no constant term. Write a joint's zero offset as a `turn` or a `move` beside it.
+- Gear ratios are between radians and lengths, never degrees. A joint is geared at most once, and
+  gears can't form a circle. A `gear` line may be anywhere in the file.
+- A name is an ASCII letter, and then letters, digits or `_`. Links and tools share one set of names,
+  and joints have another. A tool can be a parent, and there has to be at least one tool.
+- Numbers are exact until the code is made, and have to be within a double's normal range.
+- Turns are combined when only offsets, right angles and turns that cancel lie between them.
+- A fixed turn that isn't a right angle becomes part of a parallel joint's angle, or else two rounded
+  numbers. Terms that only cancel through several such turns may leave a residue near 1e-16.
+- Sample poses and speeds are the same on every run, with each input within pi of zero. An angle or
+  a gear ratio so large that doubles lose the answer fails the check.
+- A robot with no joints gets a function that takes only `out`.
+- Only the first mistake is reported. The check's summary goes to standard error.
