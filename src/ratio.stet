@@ -2,24 +2,54 @@
 // 0.1 + 0.2 - 0.3 is zero, and turns of 30.1 and 59.9 degrees make a right angle.
 import big { Integer }
 import ./axes { Quarters }
+import ./divisors { gcd }
+import ./fractions { Fraction }
 
-// Always in lowest terms, so `==` compares values.
 pub type Ratio { numerator: Integer, denominator: Integer }
   where not denominator.negative and not denominator.is_zero()
+  // It's in lowest terms, so `==` compares values.
+  claim gcd(@numerator.value(), @denominator.value()) == 1
+
+pub spec fn Ratio.value(self) -> Fraction {
+  Fraction { top: @numerator.value(), bottom: @denominator.value() }
+}
+
+pub proof fn equals_by_value(a: Ratio, b: Ratio) {
+  claim (a == b) == (a.value() == b.value())
+
+  a.numerator.equals_by_value(b.numerator)
+  a.denominator.equals_by_value(b.denominator)
+}
 
 pub fn whole(number: Int) -> Ratio {
+  claim result.value() == fractions.whole(number)
+
   Ratio { numerator: Integer.from_int(number), denominator: Integer.from_int(1) }
 }
 
 fn in_lowest_terms(numerator: Integer, denominator: Integer) -> Ratio {
-  common = Integer.from_sign_and_magnitude(
-    denominator.negative,
-    numerator.magnitude.gcd(denominator.magnitude),
-  )
-  Ratio {
-    numerator: divide(numerator, common).quotient,
-    denominator: divide(denominator, common).quotient,
-  }
+  proved require denominator.value() != 0
+  claim result.value() == fractions.of(numerator.value(), denominator.value())
+
+  size = divisors.greatest_common(numerator, denominator)
+  common = if denominator.negative { size.neg() } else { size }
+  spec rest = divisors.cofactors(numerator.value(), denominator.value())
+  spec sign = denominator.value().sign()
+  proof unfold fractions.of(numerator.value(), denominator.value())
+  top = divide(numerator, common)
+  bottom = divide(denominator, common)
+  proof divides_exactly(numerator.value(), common.value(), top, sign * rest.a)
+  proof divides_exactly(denominator.value(), common.value(), bottom, sign * rest.b)
+  Ratio { numerator: top.quotient, denominator: bottom.quotient }
+}
+
+proof fn divides_exactly(number: Int, divisor: Int, found: big.Division, quotient: Int) {
+  require number == quotient * divisor
+  require number == found.quotient.value() * divisor + found.remainder.value()
+  require found.remainder.value().abs() < divisor.abs()
+  claim found.quotient.value() == quotient
+
+  prove found.remainder.value() == (quotient - found.quotient.value()) * divisor
 }
 
 fn divide(number: Integer, divisor: Integer) -> big.Division {
@@ -46,11 +76,29 @@ pub fn from_decimal(text: Str) -> Ratio? {
   Ratio { numerator: digits.mul(scale), denominator: Integer.from_int(1) }
 }
 
-pub fn Ratio.is_zero(self) -> Bool { @numerator.is_zero() }
-pub fn Ratio.is_negative(self) -> Bool { @numerator.negative }
-pub fn Ratio.negated(self) -> Ratio { Ratio { ..self, numerator: @numerator.neg() } }
+pub fn Ratio.is_zero(self) -> Bool {
+  claim result == (@value().top == 0)
+  claim result == (@value() == fractions.whole(0))
+
+  @numerator.is_zero()
+}
+
+pub fn Ratio.is_negative(self) -> Bool {
+  claim result == (@value().top < 0)
+
+  @numerator.sign() < 0
+}
+
+pub fn Ratio.negated(self) -> Ratio {
+  claim result.value() == @value().negated()
+
+  proof divisors.gcd_ignores_sign(@numerator.value(), @denominator.value())
+  Ratio { ..self, numerator: @numerator.neg() }
+}
 
 pub fn Ratio.plus(self, other: Ratio) -> Ratio {
+  claim result.value() == @value().plus(other.value())
+
   in_lowest_terms(
     @numerator.mul(other.denominator).add(other.numerator.mul(@denominator)),
     @denominator.mul(other.denominator),
@@ -58,11 +106,19 @@ pub fn Ratio.plus(self, other: Ratio) -> Ratio {
 }
 
 pub fn Ratio.times(self, other: Ratio) -> Ratio {
+  claim result.value() == @value().times(other.value())
+
   in_lowest_terms(@numerator.mul(other.numerator), @denominator.mul(other.denominator))
 }
 
-// Returns none if `other` is zero.
 pub fn Ratio.divided_by(self, other: Ratio) -> Ratio? {
+  spec a = @value()
+  spec b = other.value()
+  claim (result is none) == (b.top == 0)
+  claim if result is some(quotient) {
+    quotient.value() == fractions.of(a.top * b.bottom, a.bottom * b.top)
+  }
+
   if other.is_zero() { return none }
   in_lowest_terms(@numerator.mul(other.denominator), @denominator.mul(other.numerator))
 }
@@ -90,5 +146,10 @@ pub fn Ratio.split_right_angles(self) -> (Quarters, Ratio) {
   right_angles = divide(eighth.sub(@numerator), @denominator.mul_int(90))
   turns = divide(right_angles.quotient.neg(), Integer.from_int(4))
   quarters = turns.remainder.to_int() else panic("a remainder of 4 is small")
+  proof divisors.gcd_ignores_multiples(
+    @numerator.value(),
+    degree,
+    -90 * right_angles.quotient.value(),
+  )
   (quarters, Ratio { ..self, numerator: eighth.sub(right_angles.remainder) })
 }

@@ -40,3 +40,10 @@ test "an angle is split at the nearest right angle" {
   expect decimal("539.5").split_right_angles() == (2, decimal("-0.5"))
   expect decimal("9e300").split_right_angles() == (0, whole(0))
 }
+
+test "long numbers cancel to the same fraction" {
+  long = decimal("0.{"123456789".repeat(40)}")
+  other = decimal("7.{"31415".repeat(each(1, 20, 100))}")
+  expect long.times(other).divided_by(long) == other
+  expect long.plus(other).plus(long.negated()) == other
+}

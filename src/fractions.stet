@@ -1,0 +1,46 @@
+// Fractions as mathematics has them. Claims use these to say what exact arithmetic should give.
+import ./divisors { cofactors, gcd, gcd_ignores_sign, gcd_scales }
+
+// It's in lowest terms, so two that have the same value are `==`, as `same_value_is_equal` shows.
+pub spec data Fraction { top: Int, bottom: Int } where bottom > 0 and gcd(top, bottom) == 1
+
+pub spec fn whole(number: Int) -> Fraction { Fraction { top: number, bottom: 1 } }
+
+pub spec fn of(top: Int, bottom: Int) -> Fraction {
+  opaque
+
+  require bottom != 0
+  claim result.top * bottom == top * result.bottom
+  claim (result.top == 0) == (top == 0)
+
+  rest = cofactors(top, bottom)
+  proof gcd_scales(gcd(top, bottom), rest.a, rest.b)
+  proof gcd_scales(-1, rest.a, rest.b)
+  if bottom > 0 {
+    Fraction { top: rest.a, bottom: rest.b }
+  } else {
+    Fraction { top: -rest.a, bottom: -rest.b }
+  }
+}
+
+pub spec fn Fraction.negated(self) -> Fraction {
+  proof gcd_ignores_sign(@top, @bottom)
+
+  Fraction { top: -@top, bottom: @bottom }
+}
+
+pub spec fn Fraction.plus(self, other: Fraction) -> Fraction {
+  of(@top * other.bottom + other.top * @bottom, @bottom * other.bottom)
+}
+
+pub spec fn Fraction.times(self, other: Fraction) -> Fraction {
+  of(@top * other.top, @bottom * other.bottom)
+}
+
+pub proof fn same_value_is_equal(a: Fraction, b: Fraction) {
+  require a.top * b.bottom == b.top * a.bottom
+  claim a == b
+
+  gcd_scales(b.bottom, a.top, a.bottom)
+  gcd_scales(a.bottom, b.top, b.bottom)
+}
