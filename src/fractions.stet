@@ -12,6 +12,7 @@ pub spec fn of(top: Int, bottom: Int) -> Fraction {
   require bottom != 0
   claim result.top * bottom == top * result.bottom
   claim (result.top == 0) == (top == 0)
+  claim if bottom > 0 and gcd(top, bottom) == 1 { result.top == top and result.bottom == bottom }
 
   rest = cofactors(top, bottom)
   proof gcd_scales(gcd(top, bottom), rest.a, rest.b)
@@ -30,10 +31,19 @@ pub spec fn Fraction.negated(self) -> Fraction {
 }
 
 pub spec fn Fraction.plus(self, other: Fraction) -> Fraction {
+  opaque
+
+  claim if other == whole(0) { result == self }
+  claim if self == whole(0) { result == other }
+
   of(@top * other.bottom + other.top * @bottom, @bottom * other.bottom)
 }
 
 pub spec fn Fraction.times(self, other: Fraction) -> Fraction {
+  opaque
+
+  claim (result == whole(0)) == (self == whole(0) or other == whole(0))
+
   of(@top * other.top, @bottom * other.bottom)
 }
 

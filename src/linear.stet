@@ -1,18 +1,82 @@
 // Exact sums of joints and a constant, such as shoulder - 2 * elbow + 30. Every angle and every
 // length in a chain is one of these.
+import ./fractions { Fraction }
 import ./ratio { Ratio }
 import ./robot { JointId, Robot }
 
 pub data Term { joint: JointId, factor: Ratio }
 
-// The terms are in order of their joints, and no factor is zero, so `==` compares values. In an
-// angle, the constant is in degrees and the terms are in radians.
+// In an angle, the constant is in degrees and the terms are in radians.
 pub type Linear { pub readonly terms: List<Term>, pub readonly constant: Ratio }
+  // A sum can only be written in one way, so `==` compares values, as `equals_by_value` shows.
+  claim are_in_order(@terms)
+  claim every term in @terms { term.factor.value() != fractions.whole(0) }
 
-pub fn of_constant(take constant: Ratio) -> Linear { Linear { terms: [], constant } }
-pub fn zero() -> Linear { of_constant(ratio.whole(0)) }
+// What the sum multiplies this joint by.
+pub spec fn Linear.factor(self, joint: JointId) -> Fraction { factor_in(@terms, joint) }
+
+pub spec fn Linear.has(self, joint: JointId) -> Bool { @factor(joint) != fractions.whole(0) }
+
+spec fn factor_in(terms: [Term], joint: JointId) -> Fraction {
+  at = terms.find_where(term => term.joint == joint) else return fractions.whole(0)
+  terms[at].factor.value()
+}
+
+spec fn are_in_order(terms: [Term]) -> Bool {
+  every later in 0..terms.size {
+    every earlier in 0..later { terms[earlier].joint < terms[later].joint }
+  }
+}
+
+pub proof fn equals_by_value(a: Linear, b: Linear) {
+  require a.constant.value() == b.constant.value()
+  require every joint: JointId { a.factor(joint) == b.factor(joint) }
+  claim a == b
+
+  ratio.equals_by_value(a.constant, b.constant)
+  same_factors_make_same_terms(a.terms, b.terms)
+}
+
+proof fn same_factors_make_same_terms(a: [Term], b: [Term]) {
+  require are_in_order(a), are_in_order(b)
+  require every term in a { term.factor.value() != fractions.whole(0) }
+  require every term in b { term.factor.value() != fractions.whole(0) }
+  require every joint: JointId { factor_in(a, joint) == factor_in(b, joint) }
+  decreases a.size
+  claim a == b
+
+  prove if a.size > 0 { factor_in(b, a[0].joint) == a[0].factor.value() }
+  prove if b.size > 0 { factor_in(a, b[0].joint) == b[0].factor.value() }
+
+  if a.size > 0 {
+    prove b.size > 0 and a[0].joint == b[0].joint
+    ratio.equals_by_value(a[0].factor, b[0].factor)
+    prove every joint: JointId { factor_in(a[1..], joint) == factor_in(b[1..], joint) } by {
+      prove factor_in(a, joint) == factor_in(b, joint)
+    }
+
+    same_factors_make_same_terms(a[1..], b[1..])
+  }
+}
+
+pub fn of_constant(take constant: Ratio) -> Linear {
+  claim result.terms.is_empty() and result.constant == constant
+
+  Linear { terms: [], constant }
+}
+
+pub fn zero() -> Linear {
+  claim result.terms.is_empty() and result.constant.value() == fractions.whole(0)
+
+  of_constant(ratio.whole(0))
+}
 
 pub fn of_joint(joint: JointId) -> Linear {
+  claim result.constant.value() == fractions.whole(0)
+  claim every other: JointId {
+    result.factor(other) == fractions.whole(if other == joint { 1 } else { 0 })
+  }
+
   Linear { terms: [Term { joint, factor: ratio.whole(1) }], constant: ratio.whole(0) }
 }
 
@@ -37,11 +101,16 @@ pub fn Linear.with_constant(self, take constant: Ratio) -> Linear { Linear { ..s
 
 // Returns how fast the sum changes with this joint.
 pub fn Linear.factor_of(self, joint: JointId) -> Ratio {
+  claim result.value() == @factor(joint)
+
   at = @terms.partition_point(earlier => earlier.joint < joint)
   if @terms.get(at) is some(term) and term.joint == joint { term.factor } else { ratio.whole(0) }
 }
 
 pub fn Linear.negated(self) -> Linear {
+  claim result.constant.value() == @constant.value().negated()
+  claim every joint: JointId { result.factor(joint) == @factor(joint).negated() }
+
   Linear {
     terms: @terms.map(term => Term { ..term, factor: term.factor.negated() }),
     constant: @constant.negated(),
@@ -49,6 +118,9 @@ pub fn Linear.negated(self) -> Linear {
 }
 
 fn Linear.times(self, by: Ratio) -> Linear {
+  claim result.constant.value() == @constant.value().times(by.value())
+  claim every joint: JointId { result.factor(joint) == @factor(joint).times(by.value()) }
+
   if by.is_zero() { return zero() }
   Linear {
     terms: @terms.map(term => Term { ..term, factor: term.factor.times(by) }),
@@ -57,16 +129,46 @@ fn Linear.times(self, by: Ratio) -> Linear {
 }
 
 pub fn Linear.plus(self, other: Linear) -> Linear {
-  var terms = copy @terms
-  for term in other.terms {
-    at = terms.partition_point(earlier => earlier.joint < term.joint)
-    if at < terms.size and terms[at].joint == term.joint {
-      terms[at].factor = terms[at].factor.plus(term.factor)
-    } else {
-      terms.insert(at, term)
-    }
+  claim result.constant.value() == @constant.value().plus(other.constant.value())
+  claim every joint: JointId {
+    result.factor(joint) == @factor(joint).plus(other.factor(joint))
   }
 
-  terms.retain(term => not term.factor.is_zero())
+  var terms = copy @terms
+  for done, term in other.terms {
+    invariant are_in_order(terms)
+    invariant every joint: JointId {
+      factor_in(terms, joint) == @factor(joint).plus(factor_in(other.terms[..done], joint))
+    }
+
+    add_term(edit terms, term)
+  }
+
+  drop_zeros(edit terms)
   Linear { terms, constant: @constant.plus(other.constant) }
+}
+
+fn add_term(edit terms: List<Term>, term: Term) {
+  proved require are_in_order(terms)
+  claim are_in_order(terms)
+  claim factor_in(terms, term.joint) == factor_in(old terms, term.joint).plus(term.factor.value())
+  claim every joint: JointId {
+    joint == term.joint or factor_in(terms, joint) == factor_in(old terms, joint)
+  }
+
+  at = terms.partition_point(earlier => earlier.joint < term.joint)
+  if at < terms.size and terms[at].joint == term.joint {
+    terms[at].factor = terms[at].factor.plus(term.factor)
+  } else {
+    terms.insert(at, term)
+  }
+}
+
+fn drop_zeros(edit terms: List<Term>) {
+  proved require are_in_order(terms)
+  claim are_in_order(terms)
+  claim every term in terms { term.factor.value() != fractions.whole(0) }
+  claim every joint: JointId { factor_in(terms, joint) == factor_in(old terms, joint) }
+
+  terms.retain(term => not term.factor.is_zero())
 }
