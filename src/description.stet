@@ -1,5 +1,4 @@
 // Reads the text that describes a robot. README.md has the format.
-import graph
 import scan { Scanner }
 import ./axes { Axis, Direction }
 import ./ratio { Ratio }
@@ -21,7 +20,8 @@ const name_bytes = ascii_set_where(c => c is 'a'..='z' | 'A'..='Z' | '0'..='9' |
 const number_bytes = ascii_set_where(c => c is 'a'..='z' | 'A'..='Z' | '0'..='9' | '.' | '+' | '-')
 
 type Reader {
-  robot: Robot = Robot {},
+  links: List<Link> = [],
+  joints: List<Joint> = [],
   link_ids: Map<Text, LinkId> = Map(),
   joint_ids: Map<Text, JointId> = Map(),
   gears: Map<Text, Gear> = Map(),  // By the geared joint's name.
@@ -41,12 +41,12 @@ pub fn parse(text: Str) -> Robot {
   }
 
   reader.connect_gears()
-  reader.order_joints()
-  if not reader.robot.links.any(link => link.is_tool) {
+  robot = reader.assemble()
+  if not robot.links.any(link => link.is_tool) {
     fail Mistake { line: none, message: "there's no tool; add a line such as `tool tip on base`" }
   }
 
-  reader.robot
+  robot
 }
 
 pub fn is_name(word: Str) -> Bool {
@@ -78,8 +78,8 @@ fn Reader.read_link(edit self, edit input: Scanner, is_tool: Bool) {
     fail input.error("there's no link named `{parent_name}` above this line")
   }
 
-  @robot.links.push(Link { name, parent, is_tool })
-  @link_ids[name] = LinkId.at(@robot.links, @robot.links.size - 1)
+  @links.push(Link { name, parent, is_tool })
+  @link_ids[name] = LinkId(@links.size - 1)
 }
 
 fn Reader.read_joint(edit self, edit input: Scanner, motion: Motion, preposition: Str) {
@@ -87,14 +87,14 @@ fn Reader.read_joint(edit self, edit input: Scanner, motion: Motion, preposition
   if @joint_ids.has(name) { fail input.error("`{name}` is already a joint") }
   read_keyword(edit input, preposition)
   direction = read_direction(edit input)
-  @robot.joints.push(Joint { name, motion })
-  id = JointId.at(@robot.joints, @robot.joints.size - 1)
+  @joints.push(Joint { name, motion })
+  id = JointId(@joints.size - 1)
   @joint_ids[name] = id
   @add_step(Step { motion, direction, amount: :joint(id) }, input)
 }
 
 fn Reader.add_step(edit self, take step: Step, input: Scanner) {
-  edit link = @robot.links.last() else fail input.error("a step has to follow a link or a tool")
+  edit link = @links.last() else fail input.error("a step has to follow a link or a tool")
   link.steps.push(step)
 }
 
@@ -122,7 +122,7 @@ fn read_driver(edit input: Scanner) -> (Text, Ratio) {
 fn Reader.connect_gears(edit self) {
   for name, gear in @gears {
     geared = @find_joint(name, gear.line)
-    @robot.joints[geared].drivers = gear.drivers.map(((driver, factor)) => {
+    @joints[Int(geared)].drivers = gear.drivers.map(((driver, factor)) => {
       Driver { joint: @find_joint(driver, gear.line), ratio: factor }
     })
   }
@@ -132,18 +132,10 @@ fn Reader.find_joint(self, name: Str, line: Int) -> JointId {
   @joint_ids.get(name) else fail Mistake { line, message: "there's no joint named `{name}`" }
 }
 
-fn Reader.order_joints(edit self) {
-  var edges = List<(JointId, JointId)>()
-  for id: JointId, joint in @robot.joints {
-    for driver in joint.drivers { edges.push((id, driver.joint)) }
-  }
-
-  match graph.dependency_order(@joint_ids.values(), edges) {
-    :sorted(order) => @robot.drive_order = order
-    :cycle(circle) => {
-      name = @robot.joints[circle[0]].name
-      fail Mistake { line: @gears[name].line, message: "the gears make `{name}` drive itself" }
-    }
+fn Reader.assemble(self) -> Robot {
+  Robot(@links, @joints) catch circle {
+    name = @joints[Int(circle.joint)].name
+    fail Mistake { line: @gears[name].line, message: "the gears make `{name}` drive itself" }
   }
 }
 
