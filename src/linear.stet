@@ -2,7 +2,7 @@
 // length in a chain is one of these.
 import ./fractions { Fraction }
 import ./ratio { Ratio }
-import ./robot { JointId, Robot }
+import ./robot { Driver, JointId, Robot }
 
 pub data Term { joint: JointId, factor: Ratio }
 
@@ -82,18 +82,111 @@ pub fn of_joint(joint: JointId) -> Linear {
 
 // Returns each joint's value, in terms of the joints that aren't geared.
 pub fn of_joints(robot: Robot) -> List<Linear> {
+  claim result.size == robot.joints.size
+  claim every id in robot.drive_order { follows_gears(robot, result, id) }
+  claim every value in result { value.constant.value() == fractions.whole(0) }
+
+  // A geared joint isn't an input, so none is left in any value.
+  claim every value in result {
+    every input: JointId {
+      if value.has(input) { robot.is_input(input) }
+    }
+  }
+
   var values = List.filled(robot.joints.size, zero())
-  for id in robot.drive_order {
-    joint = robot.joints[id]
-    var value = if joint.is_geared() { zero() } else { of_joint(id) }
-    for driver in joint.drivers {
-      value = value.plus(values[Int(driver.joint)].times(driver.ratio))
+  for at, id in robot.drive_order {
+    invariant values.size == robot.joints.size
+    invariant every done in 0..at { follows_gears(robot, values, robot.drive_order[done]) }
+    invariant every value in values { value.constant.value() == fractions.whole(0) }
+    invariant every value in values {
+      every input: JointId {
+        if value.has(input) { robot.is_input(input) }
+      }
     }
 
-    values[Int(id)] = value
+    joint = robot.joints[id]
+    spec before = values
+    values[Int(id)] = if joint.is_geared() {
+      of_drivers(joint.drivers, values)
+    } else {
+      of_joint(id)
+    }
+
+    prove every done in 0..=at { follows_gears(robot, values, robot.drive_order[done]) } by {
+      drivers = robot.joints[robot.drive_order[done]].drivers
+      prove every driver in drivers { driver.joint != id }
+      only_drivers_matter(drivers, before, values)
+    }
   }
 
   values
+}
+
+// A joint that isn't geared stands for itself, and one that is for the sum of its drivers.
+spec fn follows_gears(robot: Robot, values: [Linear], id: JointId) -> Bool {
+  require Int(id) < robot.joints.size and values.size == robot.joints.size
+
+  every input: JointId {
+    values[Int(id)].factor(input)
+      == if robot.joints[id].drivers.is_empty() {
+        fractions.whole(if input == id { 1 } else { 0 })
+      } else {
+        driven_factor(robot.joints[id].drivers, values, input)
+      }
+  }
+}
+
+// The sum of each driver's factor of `input`, times its ratio.
+spec fn driven_factor(drivers: [Driver], values: [Linear], input: JointId) -> Fraction {
+  last = drivers.last() else return fractions.whole(0)
+  factor = if values.get(Int(last.joint)) is some(value) {
+    value.factor(input)
+  } else {
+    fractions.whole(0)
+  }
+
+  driven_factor(drivers[..drivers.size - 1], values, input).plus(factor.times(last.ratio.value()))
+}
+
+proof fn only_drivers_matter(drivers: [Driver], a: [Linear], b: [Linear]) {
+  require every driver in drivers { a.get(Int(driver.joint)) == b.get(Int(driver.joint)) }
+  claim every input: JointId {
+    driven_factor(drivers, a, input) == driven_factor(drivers, b, input)
+  }
+
+  if drivers.size > 0 { only_drivers_matter(drivers[..drivers.size - 1], a, b) }
+}
+
+fn of_drivers(drivers: [Driver], values: [Linear]) -> Linear {
+  proved require every value in values { value.constant.value() == fractions.whole(0) }
+  claim result.constant.value() == fractions.whole(0)
+  claim every input: JointId {
+    result.factor(input) == driven_factor(drivers, values, input)
+  }
+
+  claim every input: JointId {
+    if result.has(input) {
+      any value in values { value.has(input) }
+    }
+  }
+
+  var sum = zero()
+  for done, driver in drivers {
+    invariant sum.constant.value() == fractions.whole(0)
+    invariant every input: JointId {
+      sum.factor(input) == driven_factor(drivers[..done], values, input)
+    }
+
+    invariant every input: JointId {
+      if sum.has(input) {
+        any value in values { value.has(input) }
+      }
+    }
+
+    sum = sum.plus(values[Int(driver.joint)].times(driver.ratio))
+  }
+
+  sum
 }
 
 pub fn Linear.is_zero(self) -> Bool { @terms.is_empty() and @constant.is_zero() }

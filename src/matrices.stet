@@ -1,6 +1,6 @@
 // Plain multiplication of 4 by 4 matrices, one for each step. The formulas are checked against
 // this, so it stays obvious, and shares none of their simplifying.
-import ./robot { Robot, Step }
+import ./robot { Driver, JointId, Robot, Step }
 
 pub type Point = [F64; 3]
 type Matrix = [[F64; 4]; 4]
@@ -15,13 +15,70 @@ const identity: Matrix = [
 // A pose has a value for each of the robot's joints. This sets the geared ones from the others.
 // Gears are linear, so it does the same for the joints' speeds.
 pub fn apply_gears(robot: Robot, take pose: List<F64>) -> List<F64> {
-  for id in robot.drive_order {
+  require pose.size == robot.joints.size
+  claim obeys_gears(robot, result)
+  claim every id: JointId {
+    if robot.is_input(id) { identical(result[Int(id)], pose[Int(id)]) }
+  }
+
+  for at, id in robot.drive_order {
+    invariant pose.size == robot.joints.size
+    invariant every done in 0..at { is_in_mesh(robot, pose, robot.drive_order[done]) }
+    invariant every input: JointId {
+      if robot.is_input(input) { identical(pose[Int(input)], (old pose)[Int(input)]) }
+    }
+
     joint = robot.joints[id]
     if not joint.is_geared() { continue }
-    pose[Int(id)] = joint.drivers.sum(driver => driver.ratio.to_float() * pose[Int(driver.joint)])
+    spec before = pose
+    pose[Int(id)] = driven_value(joint.drivers, pose)
+    prove every done in 0..=at { is_in_mesh(robot, pose, robot.drive_order[done]) } by {
+      drivers = robot.joints[robot.drive_order[done]].drivers
+      prove every driver in drivers { driver.joint != id }
+      only_drivers_matter(drivers, before, pose)
+    }
   }
 
   pose
+}
+
+pub spec fn obeys_gears(robot: Robot, pose: [F64]) -> Bool {
+  pose.size == robot.joints.size and every id in robot.drive_order { is_in_mesh(robot, pose, id) }
+}
+
+spec fn is_in_mesh(robot: Robot, pose: [F64], id: JointId) -> Bool {
+  require Int(id) < robot.joints.size and pose.size == robot.joints.size
+
+  robot.is_input(id) or identical(pose[Int(id)], sum_of_drivers(robot.joints[id].drivers, pose))
+}
+
+spec fn sum_of_drivers(drivers: [Driver], pose: [F64]) -> F64 {
+  last = drivers.last() else return 0.0
+  sum_of_drivers(drivers[..drivers.size - 1], pose)
+    + last.ratio.to_float() * (pose.get(Int(last.joint)) else 0.0)
+}
+
+proof fn only_drivers_matter(drivers: [Driver], a: [F64], b: [F64]) {
+  require every driver in drivers {
+    identical(a.get(Int(driver.joint)), b.get(Int(driver.joint)))
+  }
+
+  claim identical(sum_of_drivers(drivers, a), sum_of_drivers(drivers, b))
+
+  if drivers.size > 0 { only_drivers_matter(drivers[..drivers.size - 1], a, b) }
+}
+
+fn driven_value(drivers: [Driver], pose: [F64]) -> F64 {
+  claim identical(result, sum_of_drivers(drivers, pose))
+
+  var sum = 0.0
+  for done, driver in drivers {
+    invariant identical(sum, sum_of_drivers(drivers[..done], pose))
+
+    sum += driver.ratio.to_float() * pose[Int(driver.joint)]
+  }
+
+  sum
 }
 
 // Returns how fast the chain's end moves, given its `rates` and each joint's speed.

@@ -85,6 +85,11 @@ pub data Driver { joint: JointId, ratio: Ratio }
 
 pub fn Joint.is_geared(self) -> Bool { not @drivers.is_empty() }
 
+// The printed code's inputs are the joints that aren't geared.
+pub spec fn Robot.is_input(self, id: JointId) -> Bool {
+  Int(id) < @joints.size and @joints[id].drivers.is_empty()
+}
+
 // The direction is in the frame that the earlier steps have left.
 pub data Step { motion: Motion, direction: Direction, amount: Amount }
 
