@@ -2,12 +2,12 @@
 //
 // Each sample is a pose and a speed for every joint. The speeds differ from sample to sample, so a
 // wrong or missing rate shows up in the tool's velocity.
-import graph
 import math { pi }
 import random
 import ./axes { by_axis }
 import ./code { Code }
 import ./formulas { Formulas, ToolFormulas }
+import ./linear { Linear }
 import ./matrices { Point }
 import ./robot { JointId, Robot, Tool }
 
@@ -39,8 +39,9 @@ pub Refusal is Shown {
 // Returns the largest error that it saw, measured as `tolerance` is.
 pub fn verify(robot: Robot, formulas: Formulas, sample_count: SampleCount) -> F64 {
   tools = robot.tools()
+  joint_values = linear.of_joints(robot)
   for at, tool in tools {
-    refuse_outside_joints(robot, tool, formulas.code, formulas.tools[at])
+    refuse_outside_joints(robot, joint_values, tool, formulas.code, formulas.tools[at])
   }
 
   bounds = joint_bounds(robot)
@@ -65,9 +66,14 @@ pub fn verify(robot: Robot, formulas: Formulas, sample_count: SampleCount) -> F6
 }
 
 // Samples can't see a joint whose terms cancel, so this looks at the code itself.
-fn refuse_outside_joints(robot: Robot, tool: Tool, code: Code, derived: ToolFormulas) {
-  inside = tool.chain.filter_map(step => if step.amount is :joint(id) { id } else { none })
-  allowed = graph.reachable(inside, id => robot.joints[id].drivers.map(driver => driver.joint))
+fn refuse_outside_joints(
+  robot: Robot,
+  joint_values: [Linear],
+  tool: Tool,
+  code: Code,
+  derived: ToolFormulas,
+) {
+  allowed = linear.moving_joints(tool.chain, joint_values)
   for id in joints_used(code, derived) {
     if not allowed.has(id) { fail Refusal.outside_joint(tool.name, robot.joints[id].name) }
   }

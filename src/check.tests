@@ -81,3 +81,20 @@ test "a joint from another chain appears if it drives one inside, and not the ot
     expect joints_used(derived.code, tool).map(id => Int(id)) == [1, 1]
   }
 }
+
+test "a driver whose ratios cancel to zero is refused like any other outside joint" {
+  gears = each("gear a = b - b", "gear a = 0 * b", "gear a = 1/3 * c - b\ngear c = 3 * b")
+  robot = description.parse("{two_arms}\nlink drum on base\nturning c about z\n{gears}")
+  var wrong = formulas.derive(robot)
+  expect verify(robot, wrong, 20) < 1e-13
+  zero = wrong.tools[0].position[2]
+  wrong.tools[0].rates.push(formulas.Rate { joint: JointId.at(robot.joints, 1), vector: [zero; 3] })
+  expect verify(robot, wrong, 20) fails :outside_joint("left", "b")
+}
+
+test "a geared joint is refused as an input, even in its own chain" {
+  robot = arm("sliding a along x, sliding b along y, gear b = a")
+  var wrong = formulas.derive(robot)
+  wrong.tools[0].position[1].line = wrong.code.line_for(:input(JointId.at(robot.joints, 1)))
+  expect verify(robot, wrong, 20) fails :outside_joint("tip", "b")
+}

@@ -62,22 +62,12 @@ fn derive_tool(edit code: Code, tool: Tool, joint_values: [Linear]) -> ToolFormu
   rotations = chain.map(frame => algebra.of_angle(edit code, frame.turn?.angle else linear.zero()))
   travel = travel_by_frame(edit code, chain, rotations)
   position = outputs(edit code, travel[0])
-  rates = moving_joints(tool, joint_values).map(joint => {
+  rates = linear.moving_joints(tool.chain, joint_values).keys().sorted().map(joint => {
     rate = rate_of_travel(edit code, chain, rotations, travel, joint)
     Rate { joint, vector: outputs(edit code, rate) }
   })
 
   ToolFormulas { name: tool.name, position, rates }
-}
-
-fn moving_joints(tool: Tool, joint_values: [Linear]) -> List<JointId> {
-  var joints = Set<JointId>()
-  for step in tool.chain {
-    :joint(id) = step.amount else continue
-    for term in joint_values[Int(id)].terms { joints.add(term.joint) }
-  }
-
-  joints.keys().sorted()
 }
 
 // Returns how far the chain travels in each frame and those below it, along the axes of the frame's

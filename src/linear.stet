@@ -2,7 +2,7 @@
 // length in a chain is one of these.
 import ./fractions { Fraction }
 import ./ratio { Ratio }
-import ./robot { Driver, JointId, Robot }
+import ./robot { Driver, JointId, Robot, Step }
 
 pub data Term { joint: JointId, factor: Ratio }
 
@@ -187,6 +187,37 @@ fn of_drivers(drivers: [Driver], values: [Linear]) -> Linear {
   }
 
   sum
+}
+
+// Whether a joint is in the chain or drives one that is, by ratios that don't cancel.
+pub spec fn moves(input: JointId, chain: [Step], joint_values: [Linear]) -> Bool {
+  any step in chain {
+    step.amount is :joint(id) and joint_values.get(Int(id)) is some(value) and value.has(input)
+  }
+}
+
+pub fn moving_joints(chain: [Step], joint_values: [Linear]) -> Set<JointId> {
+  claim every input: JointId { result.has(input) == moves(input, chain, joint_values) }
+
+  var joints = Set<JointId>()
+  for done, step in chain {
+    invariant every input: JointId {
+      joints.has(input) == moves(input, chain[..done], joint_values)
+    }
+
+    :joint(id) = step.amount else continue
+    joint_values[Int(id)].add_joints_to(edit joints)
+  }
+
+  joints
+}
+
+fn Linear.add_joints_to(self, edit joints: Set<JointId>) {
+  claim every joint: JointId {
+    joints.has(joint) == ((old joints).has(joint) or @has(joint))
+  }
+
+  for term in @terms { joints.add(term.joint) }
 }
 
 pub fn Linear.is_zero(self) -> Bool { @terms.is_empty() and @constant.is_zero() }
