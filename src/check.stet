@@ -22,6 +22,7 @@ const seed = 1
 pub type Quantity = position | velocity
 
 pub type Refusal =
+  | wrong_tools
   | too_large(tool: Text)
   | outside_joint(tool: Text, joint: Text)
   | disagrees(tool: Text, Quantity, found: Point, expected: Point)
@@ -29,6 +30,7 @@ pub type Refusal =
 pub Refusal is Shown {
   fn text(self) -> Text {
     match self {
+      :wrong_tools => "the formulas aren't for the robot's tools"
       :too_large(tool) => "the numbers for `{tool}` get too large for a double"
       :outside_joint(tool, joint) => "the formulas for `{tool}` use `{joint}`, which can't move it"
       :disagrees(tool, quantity, found, expected) => "at a sample pose, the {quantity.name} of `{tool}` is {found} by the formulas, but {expected} by the matrices"
@@ -36,30 +38,107 @@ pub Refusal is Shown {
   }
 }
 
+// What it means for formulas to pass: they're for the robot's own tools, none mentions a joint that
+// can't move its tool, and they agree with the matrices at every sample.
+pub spec fn passes(robot: Robot, formulas: Formulas, sample_count: Int) -> Bool {
+  opaque
+
+  tools = robot.tools()
+  formulas.tools.size == tools.size
+    and (every at, tool in tools { formulas.tools[at].name == tool.name })
+    and (every at, tool in tools {
+      stays_inside(tool, linear.of_joints(robot), formulas.code, formulas.tools[at])
+    })
+    and every number in 0..sample_count {
+      all_agree(robot, tools, extents_of(robot, tools), formulas, rng_after(robot, number))
+    }
+}
+
+// Whether every tool agrees with the matrices at the next sample that `rng` gives.
+spec fn all_agree(
+  robot: Robot,
+  tools: [Tool],
+  extents: [Extent],
+  formulas: Formulas,
+  rng: random.Rng,
+) -> Bool {
+  opaque
+
+  if draw(robot, rng) returns sample and formulas.code.evaluate(sample.pose) returns values {
+    extents.size == tools.size == formulas.tools.size and every at, tool in tools {
+      agrees(tool, extents[at], sample, formulas.tools[at], values)
+    }
+  }
+}
+
+spec fn stays_inside(
+  tool: Tool,
+  joint_values: [Linear],
+  code: Code,
+  derived: ToolFormulas,
+) -> Bool {
+  every joint: JointId {
+    if derived.mentions(code, joint) { linear.moves(joint, tool.chain, joint_values) }
+  }
+}
+
+spec fn agrees(
+  tool: Tool,
+  limits: Extent,
+  sample: Sample,
+  derived: ToolFormulas,
+  values: [F64],
+) -> Bool {
+  if position_of(derived, values) returns position
+      and velocity_of(derived, values, sample.speeds) returns velocity
+      and matrices.position(tool.chain, sample.pose) returns plain_position
+      and matrices.rates(tool.chain, sample.pose) returns plain_rates
+      and matrices.velocity(plain_rates, sample.speeds) returns plain_velocity {
+    is_within_a_billionth(position, plain_position, limits.reach)
+      and is_within_a_billionth(velocity, plain_velocity, limits.top_speed)
+  }
+}
+
+// No NaN or infinity can pass for agreement.
+spec fn is_within_a_billionth(found: Point, expected: Point, scale: F64) -> Bool {
+  scale.is_finite() and every axis in 0..3 {
+    error = (found[axis] - expected[axis]).abs()
+    error.is_finite() and error <= 1e-9 * scale
+  }
+}
+
+spec fn rng_after(robot: Robot, sample_count: Int) -> random.Rng {
+  if sample_count <= 0 { return random.new(seed) }
+  draw(robot, rng_after(robot, sample_count - 1)).rng
+}
+
 // Returns the largest error that it saw, measured as `tolerance` is.
 pub fn verify(robot: Robot, formulas: Formulas, sample_count: SampleCount) -> F64 {
+  claim if succeeds { passes(robot, formulas, sample_count) }
+
   tools = robot.tools()
+  if formulas.tools.map(tool => tool.name) != tools.map(tool => tool.name) {
+    fail Refusal.wrong_tools
+  }
+
   joint_values = linear.of_joints(robot)
   for at, tool in tools {
+    invariant every done in 0..at {
+      stays_inside(tools[done], joint_values, formulas.code, formulas.tools[done])
+    }
+
     refuse_outside_joints(robot, joint_values, tool, formulas.code, formulas.tools[at])
   }
 
-  bounds = joint_bounds(robot)
-  extents = tools.map(tool => extent(tool, bounds))
+  extents = extents_of(robot, tools)
   var rng = random.new(seed), worst = 0.0
-  for _ in 0..sample_count {
-    pose = sample(robot, edit rng)
-    speeds = sample(robot, edit rng)
-    values = formulas.code.evaluate(pose)
-    for at, tool in tools {
-      position = by_axis(axis => formulas.tools[at].position[axis].value(values))
-      plain_position = matrices.position(tool.chain, pose)
-      worst = max(worst, compare(tool, :position, position, plain_position, extents[at].reach))
-
-      velocity = velocity_of(formulas.tools[at], values, speeds)
-      plain_velocity = matrices.velocity(matrices.rates(tool.chain, pose), speeds)
-      worst = max(worst, compare(tool, :velocity, velocity, plain_velocity, extents[at].top_speed))
+  for number in 0..sample_count {
+    invariant rng == rng_after(robot, number)
+    invariant every done in 0..number {
+      all_agree(robot, tools, extents, formulas, rng_after(robot, done))
     }
+
+    worst = max(worst, compare_next_sample(robot, tools, extents, formulas, edit rng))
   }
 
   worst
@@ -73,6 +152,8 @@ fn refuse_outside_joints(
   code: Code,
   derived: ToolFormulas,
 ) {
+  claim if succeeds { stays_inside(tool, joint_values, code, derived) }
+
   allowed = linear.moving_joints(tool.chain, joint_values)
   for id in joints_used(code, derived) {
     if not allowed.has(id) { fail Refusal.outside_joint(tool.name, robot.joints[id].name) }
@@ -80,14 +161,76 @@ fn refuse_outside_joints(
 }
 
 fn joints_used(code: Code, derived: ToolFormulas) -> List<JointId> {
-  inputs = code.needed_for(derived.lines())
-    .filter_map(line => if code.lines[line] is :input(id) { id } else { none })
-  inputs + derived.rates.map(rate => rate.joint)
+  claim every joint: JointId {
+    if derived.mentions(code, joint) { result.has(joint) }
+  }
+
+  code.joints_read(derived.lines()) + derived.rates.map(rate => rate.joint)
+}
+
+// `rng` is where the next sample comes from.
+data Sample { pose: List<F64>, speeds: List<F64>, rng: random.Rng }
+
+fn draw(robot: Robot, take rng: random.Rng) -> Sample {
+  claim matrices.obeys_gears(robot, result.pose) and matrices.obeys_gears(robot, result.speeds)
+
+  pose = random_values(robot, edit rng)
+  speeds = random_values(robot, edit rng)
+  Sample { pose, speeds, rng }
 }
 
 // Gives each joint that isn't geared a value within pi of zero.
-fn sample(robot: Robot, edit rng: random.Rng) -> List<F64> {
+fn random_values(robot: Robot, edit rng: random.Rng) -> List<F64> {
   matrices.apply_gears(robot, robot.joints.map(_ => (2.0 * rng.float() - 1.0) * pi))
+}
+
+fn compare_next_sample(
+  robot: Robot,
+  tools: [Tool],
+  extents: [Extent],
+  formulas: Formulas,
+  edit rng: random.Rng,
+) -> F64 {
+  require extents.size == tools.size == formulas.tools.size
+  claim if succeeds { all_agree(robot, tools, extents, formulas, old rng) }
+  claim rng == draw(robot, old rng).rng
+
+  sample = draw(robot, rng)
+  rng = sample.rng
+  values = formulas.code.evaluate(sample.pose)
+  var worst = 0.0
+  for at, tool in tools {
+    invariant every done in 0..at {
+      agrees(tools[done], extents[done], sample, formulas.tools[done], values)
+    }
+
+    worst = max(worst, compare_tool(tool, extents[at], sample, formulas.tools[at], values))
+  }
+
+  worst
+}
+
+// `values` has the value of each line at the sample's pose.
+fn compare_tool(
+  tool: Tool,
+  limits: Extent,
+  sample: Sample,
+  derived: ToolFormulas,
+  values: [F64],
+) -> F64 {
+  claim if succeeds { agrees(tool, limits, sample, derived, values) }
+
+  position = position_of(derived, values)
+  plain_position = matrices.position(tool.chain, sample.pose)
+  position_error = compare(tool, :position, position, plain_position, limits.reach)
+
+  velocity = velocity_of(derived, values, sample.speeds)
+  plain_velocity = matrices.velocity(matrices.rates(tool.chain, sample.pose), sample.speeds)
+  max(position_error, compare(tool, :velocity, velocity, plain_velocity, limits.top_speed))
+}
+
+fn position_of(tool: ToolFormulas, values: [F64]) -> Point {
+  by_axis(axis => tool.position[axis].value(values))
 }
 
 fn velocity_of(tool: ToolFormulas, values: [F64], speeds: [F64]) -> Point {
@@ -98,6 +241,8 @@ fn velocity_of(tool: ToolFormulas, values: [F64], speeds: [F64]) -> Point {
 
 // Returns the error as a part of `scale`.
 fn compare(tool: Tool, quantity: Quantity, found: Point, expected: Point, scale: F64) -> F64 {
+  claim succeeds == is_within_a_billionth(found, expected, scale)
+
   var worst = 0.0
   for axis in 0..3 {
     error = (found[axis] - expected[axis]).abs()
@@ -112,6 +257,11 @@ fn compare(tool: Tool, quantity: Quantity, found: Point, expected: Point, scale:
 // How far and how fast a tool could go in a sample, if nothing canceled. Rounding errors grow with
 // these, even where the true answer is zero.
 data Extent { reach: F64, top_speed: F64 }
+
+fn extents_of(robot: Robot, tools: [Tool]) -> List<Extent> {
+  bounds = joint_bounds(robot)
+  tools.map(tool => extent(tool, bounds))
+}
 
 fn extent(tool: Tool, joint_bounds: [F64]) -> Extent {
   var fixed_length = 0.0, sliding = 0.0, turning = 0.0

@@ -98,3 +98,46 @@ test "a geared joint is refused as an input, even in its own chain" {
   wrong.tools[0].position[1].line = wrong.code.line_for(:input(JointId.at(robot.joints, 1)))
   expect verify(robot, wrong, 20) fails :outside_joint("tip", "b")
 }
+
+test "formulas for tools that are missing, extra or misnamed are refused" {
+  robot = description.parse(two_arms)
+  var wrong = formulas.derive(robot)
+  match each(0..3) {
+    0 => wrong.tools.truncate(1)
+    1 => wrong.tools.push(wrong.tools[0])
+    else => (wrong.tools[0].name, wrong.tools[1].name) = ("right", "left")
+  }
+
+  expect verify(robot, wrong, 20) fails :wrong_tools
+}
+
+// The claims take the samples and the extents as they come, so these two tests say what they are.
+test "samples move every joint over its whole range, each in its own way" {
+  robot = arm(polar)
+  var rng = random.new(seed), samples = List<List<F64>>()
+  for _ in 0..100 {
+    sample = draw(robot, rng)
+    rng = sample.rng
+    samples.push(sample.pose + sample.speeds)
+  }
+
+  expect Set.of(samples.flat_map(values => values.map(value => value.bits()))).size == 600
+  for at in 0..6 {
+    expect samples.all(values => values[at].abs() <= pi)
+    for low in -3..3 { expect samples.any(values => values[at].floor() == F64(low)) }
+  }
+}
+
+test "a tool's extent is what its own chain could add up to" {
+  robot =
+    arm("move x -3, turn y 40, turning a about z, sliding b along x, gear b = -2 * a, move y 1")
+  [limits] = extents_of(robot, robot.tools()) else panic("there's one tool")
+  expect limits.reach.is_near(4.0 + 2.0 * pi, 1e-12)
+  expect limits.top_speed.is_near(2.0 * pi + pi * (4.0 + 2.0 * pi), 1e-12)
+}
+
+test "a refusal says what's wrong" {
+  expect "{Refusal.too_large("tip")}" == "the numbers for `tip` get too large for a double"
+  expect "{Refusal.outside_joint("tip", "b")}"
+    == "the formulas for `tip` use `b`, which can't move it"
+}

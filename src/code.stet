@@ -1,5 +1,4 @@
 // Straight-line code in which nothing is computed twice.
-import graph
 import ./robot { JointId }
 
 // An operand is the position of an earlier line.
@@ -32,6 +31,22 @@ pub proof fn nothing_is_computed_twice(code: Code, a: Size, b: Size) {
   claim code.lines[a] != code.lines[b]
 }
 
+// Whether a line reads this joint, itself or through its operands.
+pub spec fn Code.reads(self, line: Int, joint: JointId) -> Bool { reads_in(@lines, line, joint) }
+
+spec fn reads_in(lines: [Operation], line: Int, joint: JointId) -> Bool {
+  decreases max(line, 0)
+
+  if not 0 <= line < lines.size { return false }
+  match lines[line] {
+    :input(id) => id == joint
+    :number(_) => false
+    :sum(a, b) | :difference(a, b) | :product(a, b) =>
+      (a < line and reads_in(lines, a, joint)) or (b < line and reads_in(lines, b, joint))
+    :sine(a) | :cosine(a) => a < line and reads_in(lines, a, joint)
+  }
+}
+
 pub fn Code.new() -> Code { Code { lines: [], positions: Map() } }
 pub fn Code.find(self, operation: Operation) -> Size? { @positions.get(operation) }
 
@@ -49,7 +64,86 @@ pub fn Code.line_for(edit self, operation: Operation) -> Size {
 
 // Returns the lines that `wanted` depend on, themselves included, in order.
 pub fn Code.needed_for(self, wanted: [Size]) -> List<Size> {
-  graph.reachable(wanted, line => @lines[line].operands()).keys().sorted()
+  claim every line in wanted { result.has(line) }
+  claim has_all_operands(@lines, result, result.size)
+
+  var search = Search { found: [], is_found: List.filled(@lines.size, false) }, next = 0
+  search.add_all(wanted)
+  while next < search.found.size {
+    invariant 0 <= next <= search.found.size
+    invariant every line in wanted { search.found.has(line) }
+    invariant has_all_operands(@lines, search.found, next)
+
+    operation = @lines[search.found[next]]
+    search.add_all(operation.operands())
+    next += 1
+  }
+
+  search.found.sorted()
+}
+
+// Whether `found` has the operands of its own first `count` lines.
+spec fn has_all_operands(lines: [Operation], found: [Size], count: Int) -> Bool {
+  every at, line in found {
+    at >= count
+      or (line < lines.size and every operand in lines[line].operands() { found.has(operand) })
+  }
+}
+
+type Search { found: List<Size>, is_found: List<Bool> }
+  claim every line, is_marked in @is_found {
+    if is_marked { @found.has(line) }
+  }
+
+fn Search.add_all(edit self, lines: [Size]) {
+  claim (old @found).is_prefix_of(@found)
+  claim every line in lines { @found.has(line) }
+
+  for line in lines {
+    if @is_found[line] { continue }
+    @is_found[line] = true
+    @found.push(line)
+  }
+}
+
+// Returns the joints that any of these lines reads.
+pub fn Code.joints_read(self, wanted: [Size]) -> List<JointId> {
+  claim every line in wanted {
+    every joint: JointId {
+      if @reads(line, joint) { result.has(joint) }
+    }
+  }
+
+  needed = @needed_for(wanted)
+  prove every line in wanted {
+    every joint: JointId {
+      if @reads(line, joint) {
+        any at in needed { @lines.get(at) == :input(joint) }
+      }
+    }
+  } by {
+    search_finds_input(self, needed, line, joint)
+  }
+
+  needed.filter_map(line => if @lines[line] is :input(id) { id } else { none })
+}
+
+proof fn search_finds_input(code: Code, found: [Size], line: Size, joint: JointId) {
+  require has_all_operands(code.lines, found, found.size)
+  require found.has(line)
+  decreases line
+  claim if code.reads(line, joint) {
+    any at in found { code.lines.get(at) == :input(joint) }
+  }
+
+  if code.lines.get(line) is some(:sum(a, b) | :difference(a, b) | :product(a, b)) {
+    search_finds_input(code, found, a, joint)
+    search_finds_input(code, found, b, joint)
+  }
+
+  if code.lines.get(line) is some(:sine(a) | :cosine(a)) {
+    search_finds_input(code, found, a, joint)
+  }
 }
 
 // Copies just the lines that `wanted` depend on, and returns where each of them now is.

@@ -37,8 +37,23 @@ pub fn derive(robot: Robot) -> Formulas {
   formulas
 }
 
+// Whether a joint appears in a tool's formulas: as one that it has a rate for, or as an input.
+pub spec fn ToolFormulas.mentions(self, code: Code, joint: JointId) -> Bool {
+  any_reads(code, @position, joint)
+    or any rate in @rates { rate.joint == joint or any_reads(code, rate.vector, joint) }
+}
+
+spec fn any_reads(code: Code, vector: [Output; 3], joint: JointId) -> Bool {
+  any output in vector { code.reads(output.line, joint) }
+}
+
 // Returns the lines that hold the tool's results.
 pub fn ToolFormulas.lines(self) -> List<Size> {
+  claim every output in @position { result.has(output.line) }
+  claim every rate in @rates {
+    every output in rate.vector { result.has(output.line) }
+  }
+
   @position.map(output => output.line)
     + @rates.flat_map(rate => rate.vector.map(output => output.line))
 }

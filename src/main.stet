@@ -26,9 +26,17 @@ fn read_description(file: cli.FileOrDash?) -> Text {
 }
 
 fn run(options: Options) {
-  // All that's printed is the C for formulas that have passed the check.
+  // All that's printed is the C for formulas that have passed the check, at as many poses as were
+  // asked for. `check.passes` says what that means.
   claim before c_header.print(checked_robot, checked, _) {
-    check.verify(checked_robot, checked, _) returned _
+    check.verify(checked_robot, checked, options.samples) returned _
+  }
+
+  // They're for the robot that was described.
+  claim before c_header.print(printed_robot, _, _) {
+    any description.parse(text) returned parsed {
+      parsed == printed_robot and read_description returned text
+    }
   }
 
   claim before io.write_stdout(bytes) {
