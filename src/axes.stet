@@ -69,6 +69,61 @@ fn Direction.quarter_turned(self, about: Axis) -> Direction {
   Direction { axis: about.next, is_negative: not @is_negative }
 }
 
+// Where a direction points after `count` right angles about another.
+pub spec fn Direction.after_turn(self, about: Direction, count: Int) -> Direction {
+  spec quarters = (if about.is_negative { -count } else { count }).floor_mod(4)
+  claim every axis: Axis {
+    component(result, axis) == rodrigues(self, about.axis, quarters, axis)
+  }
+
+  @turned(about.axis, (if about.is_negative { -count } else { count }).floor_mod(4))
+}
+
+// A description turns a frame about one of its own axes, and `Orientation.turned` about an outer
+// one. They come to the same thing.
+pub proof fn own_axis_is_an_outer_one(
+  frame: Orientation,
+  about: Direction,
+  count: Int,
+  quarters: Quarters,
+) {
+  spec outer = frame.direction_of(about)
+
+  require quarters == (if outer.is_negative { -count } else { count }).floor_mod(4)
+
+  claim every local: Direction {
+    frame.turned(outer.axis, quarters).direction_of(local)
+      == frame.direction_of(local.after_turn(about, count))
+  }
+
+  prove every local: Direction {
+    frame.turned(outer.axis, quarters).direction_of(local)
+      == frame.direction_of(local.after_turn(about, count))
+  } by {
+    prove frame.turned(outer.axis, quarters).direction_of(local)
+      == frame.direction_of(local).turned(outer.axis, quarters)
+    own = (if about.is_negative { -count } else { count }).floor_mod(4)
+    prove quarters == if outer.is_negative == about.is_negative { own } else { (4 - own) % 4 }
+    turns_commute(frame, about.axis, own, local)
+  }
+}
+
+proof fn turns_commute(frame: Orientation, about: Axis, quarters: Quarters, local: Direction) {
+  spec outer = frame.direction_of(Direction { axis: about })
+  claim frame.direction_of(local.turned(about, quarters)) == frame.direction_of(local)
+    .turned(outer.axis, if outer.is_negative { (4 - quarters) % 4 } else { quarters })
+
+  prove component(frame.z, :x) == cross(frame.x, frame.y, :x)
+  prove component(frame.z, :y) == cross(frame.x, frame.y, :y)
+  prove component(frame.z, :z) == cross(frame.x, frame.y, :z)
+  prove frame.x.axis != frame.y.axis
+    and frame.z.axis != frame.x.axis
+    and frame.z.axis != frame.y.axis
+  prove frame.z.is_negative
+    == ((frame.x.is_negative != frame.y.is_negative) != (frame.x.axis.next != frame.y.axis))
+  cases quarters, about, local.axis
+}
+
 // One entry of a direction's unit vector, which is exactly 0, 1 or -1.
 spec fn component(direction: Direction, axis: Axis) -> Int {
   if direction.axis != axis { 0 } else if direction.is_negative { -1 } else { 1 }

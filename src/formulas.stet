@@ -6,6 +6,7 @@
 import ./algebra { Rotation, Value }
 import ./axes { Axis, by_axis }
 import ./code { Code }
+import ./fractions
 import ./frames { Frame }
 import ./linear { Linear }
 import ./robot { JointId, Robot, Tool }
@@ -73,6 +74,8 @@ pub fn Output.value(self, values: [F64]) -> F64 {
 }
 
 fn derive_tool(edit code: Code, tool: Tool, joint_values: [Linear]) -> ToolFormulas {
+  proved require every value in joint_values { value.constant.value() == fractions.whole(0) }
+
   chain = frames.of_chain(tool.chain, joint_values)
   rotations = chain.map(frame => algebra.of_angle(edit code, frame.turn?.angle else linear.zero()))
   travel = travel_by_frame(edit code, chain, rotations)

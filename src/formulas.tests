@@ -61,3 +61,32 @@ test "a planar arm takes one sine and one cosine for each link, and its rates co
   expect code.lines.count(line => line is :sine(_) | :cosine(_)) == 4
   expect code.lines.count(line => line is :product(_, _)) == 4
 }
+
+const right_turns: List<Text> = [
+  "x 90",
+  "-y 90",
+  "z 270",
+  "y -180",
+  "-z 450",
+  "x 30.1, turn x 59.9",
+]
+
+test "right angles along a chain give exact zeros and ones, before and after a joint" {
+  (first, second) = (each(right_turns), each(right_turns))
+  joint = each("", "turning a about x", "turning a about -z")
+  along = each("x", "y", "-z")
+  for third in right_turns {
+    robot = arm("turn {first}, turn {second}, {joint}, turn {third}, move {along} 1")
+    formulas = derive(robot)
+    for line in formulas.code.lines {
+      if line is :number(bits) {
+        expect F64.from_bits(bits) == 0.0 or F64.from_bits(bits) == 1.0
+      }
+    }
+
+    pose = robot.joints.map(_ => 0.0)
+    plain = matrices.position(robot.tools()[0].chain, pose)
+    expect point(formulas.tools[0].position, formulas.code.evaluate(pose))
+      == by_axis(axis => plain[axis].round())
+  }
+}

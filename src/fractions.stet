@@ -24,6 +24,14 @@ pub spec fn of(top: Int, bottom: Int) -> Fraction {
   }
 }
 
+// How many right angles this many degrees make, if it's a whole number of them.
+pub spec fn Fraction.right_angles(self) -> Int? {
+  if @bottom == 1 and @top % 90 == 0 { @top / 90 } else { none }
+}
+
+// Whether this many degrees have no nearer right angle than zero.
+pub spec fn Fraction.is_within_45(self) -> Bool { -45 * @bottom < @top <= 45 * @bottom }
+
 pub spec fn Fraction.negated(self) -> Fraction {
   proof gcd_ignores_sign(@top, @bottom)
 

@@ -17,6 +17,11 @@ pub spec fn Linear.factor(self, joint: JointId) -> Fraction { factor_in(@terms, 
 
 pub spec fn Linear.has(self, joint: JointId) -> Bool { @factor(joint) != fractions.whole(0) }
 
+// A joint's factor, or the constant if `joint` is none.
+pub spec fn Linear.part(self, joint: JointId?) -> Fraction {
+  if joint is some(id) { @factor(id) } else { @constant.value() }
+}
+
 spec fn factor_in(terms: [Term], joint: JointId) -> Fraction {
   at = terms.find_where(term => term.joint == joint) else return fractions.whole(0)
   terms[at].factor.value()

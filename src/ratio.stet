@@ -142,6 +142,11 @@ pub fn Ratio.split_right_angles(self) -> (Quarters, Ratio) {
     if @numerator.value() == 90 * count * degree { result.1.is_zero() }
   }
 
+  claim result.1.value().is_within_45()
+  claim if @value().right_angles() is some(count) {
+    result.0 == count.floor_mod(4) and result.1.value() == fractions.whole(0)
+  }
+
   eighth = @denominator.mul_int(45)
   right_angles = divide(eighth.sub(@numerator), @denominator.mul_int(90))
   turns = divide(right_angles.quotient.neg(), Integer.from_int(4))
