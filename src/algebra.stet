@@ -1,5 +1,6 @@
 // Arithmetic on symbolic values. It folds constants, drops zero terms and factors of one, and adds
 // a line of code only for what's left.
+import ./angles
 import ./code { Code }
 import ./linear { Linear }
 import ./ratio { Ratio }
@@ -87,32 +88,73 @@ fn of_terms(edit code: Code, sum: Linear) -> Value {
 // A turn, as the cosine and sine of its angle.
 pub data Rotation { cosine: Value, sine: Value }
 
-// Angles that differ only by their sign or by right angles get the same two lines, since each is
-// reduced to one that starts with a positive term, and has a constant of at most 45 degrees.
-pub fn of_angle(edit code: Code, angle: Linear) -> Rotation {
-  is_reversed = angle.terms.first() is some(first) and first.factor.is_negative()
-  forward = if is_reversed { angle.negated() } else { angle }
-  (quarters, degrees) = forward.constant.split_right_angles()
-  var rotation = if forward.terms.is_empty() {
-    of_fixed_angle(degrees)
-  } else {
-    of_varying_angle(edit code, forward.with_constant(degrees))
+// Whether both are just a line or its negative, with no factor that was rounded.
+spec fn Rotation.is_of_lines(self) -> Bool {
+  @sine.line is not none
+    and @sine.factor.abs() == 1.0
+    and @cosine.line is not none
+    and @cosine.factor.abs() == 1.0
+}
+
+pub spec fn Rotation.has_lines_of(self, other: Rotation) -> Bool {
+  @is_of_lines()
+    and ((@sine.line, @cosine.line) == (other.sine.line, other.cosine.line)
+      or (@sine.line, @cosine.line) == (other.cosine.line, other.sine.line))
+}
+
+// The sines and cosines that one piece of code has so far, by their angles' bases.
+pub type Rotations { pub readonly by_base: Map<Linear, Rotation> }
+  claim every _, rotation in @by_base { rotation.is_of_lines() }
+
+pub fn Rotations.new() -> Rotations { Rotations { by_base: Map() } }
+
+// Related angles have one base, and so get the same two lines.
+pub fn of_angle(edit code: Code, edit known: Rotations, angle: Linear) -> Rotation {
+  spec base = angles.reduce(angle).base
+  claim if not angle.terms.is_empty() {
+    known.by_base.get(base) is some(shared) and result.has_lines_of(shared)
   }
 
-  for _ in 0..quarters {
+  // No line is added for a fixed angle or a base that's known, and what's known stays as it is.
+  claim if angle.terms.is_empty() or (old known).by_base.has(base) {
+    code.lines == (old code).lines
+  }
+
+  claim every earlier, rotation in (old known).by_base {
+    identical(known.by_base.get(earlier), some(rotation))
+  }
+
+  reduced = angles.reduce(angle)
+  var rotation = if reduced.base.terms.is_empty() {
+    of_fixed_angle(reduced.base.constant)
+  } else {
+    copy known.by_base.get_or_insert_by(
+      reduced.base,
+      () => of_varying_angle(edit code, reduced.base),
+    )
+  }
+
+  spec unturned = rotation
+  for _ in 0..reduced.quarters {
+    invariant if unturned.is_of_lines() {
+      rotation.is_of_lines() and rotation.has_lines_of(unturned)
+    }
+
     rotation = Rotation { cosine: rotation.sine.negated(), sine: rotation.cosine }
   }
 
-  if is_reversed { rotation.sine = rotation.sine.negated() }
+  if reduced.is_reversed { rotation.sine = rotation.sine.negated() }
   rotation
 }
 
 fn of_varying_angle(edit code: Code, angle: Linear) -> Rotation {
+  claim result.is_of_lines()
+
   joints = of_terms(edit code, angle)
   radians = add(edit code, joints, constant(angle.constant.to_float().to_radians()))
   line = radians.unsigned_line(edit code)
-  sine = of_line(code.line_for(:sine(line)))
-  cosine = of_line(code.line_for(:cosine(line)))
+  (sine_line, cosine_line) = code.sine_and_cosine_for(line)
+  (sine, cosine) = (of_line(sine_line), of_line(cosine_line))
   Rotation { cosine, sine: if radians.factor < 0.0 { sine.negated() } else { sine } }
 }
 

@@ -37,12 +37,12 @@ test "the order of operands doesn't stop a line from being shared" {
 }
 
 test "an angle shares its sine and cosine with its reverse, and with those right angles away" {
-  var code = Code()
+  var code = Code(), known = Rotations()
   offset = each(0, 10, 45, -45)
   for quarters in -4..=4 {
     for sign in [1.0, -1.0] {
       angle = joint(0).plus(joint(1).negated()).plus(degrees(offset + 90 * quarters))
-      rotation = of_angle(edit code, if sign < 0.0 { angle.negated() } else { angle })
+      rotation = of_angle(edit code, edit known, if sign < 0.0 { angle.negated() } else { angle })
       radians = sign * (0.3 - 0.8 + F64(offset + 90 * quarters).to_radians())
       expect value_at(code, rotation.sine, [0.3, 0.8]).is_near(radians.sin(), 1e-14)
       expect value_at(code, rotation.cosine, [0.3, 0.8]).is_near(radians.cos(), 1e-14)
@@ -53,13 +53,13 @@ test "an angle shares its sine and cosine with its reverse, and with those right
 }
 
 test "a fixed angle becomes two numbers, which are exact for a right angle" {
-  var code = Code()
+  var code = Code(), known = Rotations()
   for count in -400..=400 {
-    rotation = of_angle(edit code, degrees(count))
+    rotation = of_angle(edit code, edit known, degrees(count))
     radians = F64(count).to_radians()
     expect rotation.sine.factor.is_near(radians.sin(), 1e-14)
     expect rotation.cosine.factor.is_near(radians.cos(), 1e-14)
-    expect rotation.sine == of_angle(edit code, degrees(90 - count)).cosine
+    expect rotation.sine == of_angle(edit code, edit known, degrees(90 - count)).cosine
     if count % 90 == 0 { expect rotation.sine.factor == radians.sin().round() }
   }
 

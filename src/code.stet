@@ -52,6 +52,22 @@ pub fn Code.find(self, operation: Operation) -> Size? { @positions.get(operation
 
 // Returns the line that computes `operation`, and adds it if there's none yet.
 pub fn Code.line_for(edit self, operation: Operation) -> Size {
+  proved require operation is not :sine(_) | :cosine(_)
+  claim result < @lines.size and @lines[result] == operation
+  claim (old @lines).is_prefix_of(@lines)
+
+  @find_or_add(operation)
+}
+
+// This is apart from `line_for` so that a claim can say who may take a sine.
+pub fn Code.sine_and_cosine_for(edit self, angle: Size) -> (Size, Size) {
+  claim @lines.get(result.0) == :sine(angle) and @lines.get(result.1) == :cosine(angle)
+
+  sine = @find_or_add(:sine(angle))
+  (sine, @find_or_add(:cosine(angle)))
+}
+
+fn Code.find_or_add(edit self, operation: Operation) -> Size {
   require operation.operands().all(operand => operand < @lines.size)
   claim result < @lines.size and @lines[result] == operation
   claim (old @lines).is_prefix_of(@lines)
@@ -150,7 +166,7 @@ proof fn search_finds_input(code: Code, found: [Size], line: Size, joint: JointI
 pub fn Code.copy_from(edit self, draft: Code, wanted: [Size]) -> Map<Size, Size> {
   var moved = Map<Size, Size>()
   for line in draft.needed_for(wanted) {
-    copied = @line_for(match draft.lines[line] {
+    copied = @find_or_add(match draft.lines[line] {
       :input(joint) => :input(joint)
       :number(bits) => :number(bits)
       :sum(a, b) => :sum(moved[a], moved[b])
@@ -187,8 +203,9 @@ pub fn Code.evaluate(self, pose: [F64]) -> List<F64> {
 test "asking again adds no line" {
   var code = Code()
   two = code.line_for(:number(F64(2).bits()))
-  sine = code.line_for(:sine(two))
+  (sine, cosine) = code.sine_and_cosine_for(two)
   _ = code.line_for(:difference(two, sine))
-  expect code.line_for(:sine(two)) == sine
-  expect code.evaluate([]) == [2.0, F64(2).sin(), 2.0 - F64(2).sin()]
+  expect code.sine_and_cosine_for(two) == (sine, cosine)
+  expect code.line_for(:number(F64(2).bits())) == two
+  expect code.evaluate([]) == [2.0, F64(2).sin(), F64(2).cos(), 2.0 - F64(2).sin()]
 }

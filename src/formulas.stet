@@ -3,7 +3,7 @@
 // It works from the tool back to the base, turning a vector at each frame. That takes four products
 // for a turn, where a matrix takes twelve, and it never builds a sin² + cos² that would then have
 // to be recognized as 1.
-import ./algebra { Rotation, Value }
+import ./algebra { Rotation, Rotations, Value }
 import ./axes { Axis, by_axis }
 import ./code { Code }
 import ./fractions
@@ -26,11 +26,21 @@ type Vector = [Value; 3]
 const zero_vector: Vector = [algebra.zero; 3]
 
 pub fn derive(robot: Robot) -> Formulas {
+  // Across all the tools, no base angle has its sine and cosine derived twice, and there's no other
+  // way to get one.
+  claim before algebra.of_varying_angle(_, base) {
+    every algebra.of_varying_angle(_, earlier) returned _ { earlier != base }
+  }
+
+  claim never uses Code.sine_and_cosine_for except [algebra.of_varying_angle]
+
   // Simplifying leaves lines behind that nothing uses, so it's done in a draft.
-  var draft = Code(), formulas = Formulas { code: Code(), tools: [] }
+  var draft = Code(), known = Rotations(), formulas = Formulas { code: Code(), tools: [] }
   joint_values = linear.of_joints(robot)
   for tool in robot.tools() {
-    drafted = derive_tool(edit draft, tool, joint_values)
+    invariant every algebra.of_varying_angle(_, base) returned _ { known.by_base.has(base) }
+
+    drafted = derive_tool(edit draft, edit known, tool, joint_values)
     moved = formulas.code.copy_from(draft, drafted.lines())
     formulas.tools.push(drafted.renumbered(moved))
   }
@@ -73,11 +83,18 @@ pub fn Output.value(self, values: [F64]) -> F64 {
   if @is_negated { -values[@line] } else { values[@line] }
 }
 
-fn derive_tool(edit code: Code, tool: Tool, joint_values: [Linear]) -> ToolFormulas {
+fn derive_tool(
+  edit code: Code,
+  edit known: Rotations,
+  tool: Tool,
+  joint_values: [Linear],
+) -> ToolFormulas {
   proved require every value in joint_values { value.constant.value() == fractions.whole(0) }
 
   chain = frames.of_chain(tool.chain, joint_values)
-  rotations = chain.map(frame => algebra.of_angle(edit code, frame.turn?.angle else linear.zero()))
+  rotations = chain.map(
+    frame => algebra.of_angle(edit code, edit known, frame.turn?.angle else linear.zero())
+  )
   travel = travel_by_frame(edit code, chain, rotations)
   position = outputs(edit code, travel[0])
   rates = linear.moving_joints(tool.chain, joint_values).keys().sorted().map(joint => {

@@ -90,3 +90,20 @@ test "right angles along a chain give exact zeros and ones, before and after a j
       == by_axis(axis => plain[axis].round())
   }
 }
+
+test "tools share the sine of an angle, however their chains and gears reach it" {
+  robot = description.parse("""
+    tool left on base
+      turning a about z
+      turning b about z
+      turn z {each(0, 90, -270)}
+      move x 1
+    tool right on base
+      turn x 90
+      turning c about {each("y", "-y")}
+      turn y {each(0, 180)}
+      move z 2
+    gear c = {each("a + b", "b + a", "-a - b", "1/3 * b + a + 2/3 * b")}
+    """)
+  expect derive(robot).code.lines.count(line => line is :sine(_) | :cosine(_)) == 2
+}
