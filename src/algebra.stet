@@ -4,10 +4,15 @@ import ./angles
 import ./code { Code }
 import ./linear { Linear }
 import ./ratio { Ratio }
+import ./robot { JointId }
 
 // `factor` times what a line computes, or just `factor` if there's no line. Keeping the factor
 // apart makes signs free, and lets like terms be combined. Zero never has a line.
 pub type Value { pub readonly factor: F64, pub readonly line: Size? }
+
+pub spec fn Value.avoids(self, code: Code, joint: JointId) -> Bool {
+  if @line is some(line) { code.avoids(line, joint) }
+}
 
 pub const zero = Value { factor: 0.0, line: none }
 
@@ -24,6 +29,11 @@ pub fn Value.scaled(self, by: F64) -> Value {
 
 // Returns the line that computes this value, apart from its sign.
 pub fn Value.unsigned_line(self, edit code: Code) -> Size {
+  claim code.extends(old code)
+  claim every joint: JointId {
+    if @avoids(old code, joint) { code.avoids(result, joint) }
+  }
+
   size = @factor.abs()
   if @line is some(line) and size == 1.0 { return line }
   number = code.line_for(:number(size.bits()))
@@ -32,6 +42,11 @@ pub fn Value.unsigned_line(self, edit code: Code) -> Size {
 }
 
 pub fn add(edit code: Code, a: Value, b: Value) -> Value {
+  claim code.extends(old code)
+  claim every joint: JointId {
+    if a.avoids(old code, joint) and b.avoids(old code, joint) { result.avoids(code, joint) }
+  }
+
   if a.is_zero() { return b }
   if b.is_zero() { return a }
   if a.line == b.line {
@@ -50,6 +65,11 @@ pub fn add(edit code: Code, a: Value, b: Value) -> Value {
 
 // Reuses a line that has the same operands the other way around.
 fn add_lines(edit code: Code, x: Size, is_x_negated: Bool, y: Size, is_y_negated: Bool) -> Value {
+  claim code.extends(old code)
+  claim every joint: JointId {
+    if (old code).avoids(x, joint) and (old code).avoids(y, joint) { result.avoids(code, joint) }
+  }
+
   if is_x_negated == is_y_negated {
     sum = of_line(code.find(:sum(y, x)) else code.line_for(:sum(x, y)))
     return if is_x_negated { sum.negated() } else { sum }
@@ -61,6 +81,11 @@ fn add_lines(edit code: Code, x: Size, is_x_negated: Bool, y: Size, is_y_negated
 }
 
 pub fn multiply(edit code: Code, a: Value, b: Value) -> Value {
+  claim code.extends(old code)
+  claim every joint: JointId {
+    if a.avoids(old code, joint) and b.avoids(old code, joint) { result.avoids(code, joint) }
+  }
+
   if a.line is none { return b.scaled(a.factor) }
   if b.line is none { return a.scaled(b.factor) }
   x = a.unsigned_line(edit code)
@@ -70,14 +95,24 @@ pub fn multiply(edit code: Code, a: Value, b: Value) -> Value {
 }
 
 pub fn of_length(edit code: Code, length: Linear) -> Value {
+  claim code.extends(old code)
+  claim every joint: JointId { length.has(joint) or result.avoids(code, joint) }
+
   joints = of_terms(edit code, length)
   add(edit code, joints, constant(length.constant.to_float()))
 }
 
 // Adding from the left lets a + b + c reuse a + b.
 fn of_terms(edit code: Code, sum: Linear) -> Value {
+  claim code.extends(old code)
+  claim every joint: JointId { sum.has(joint) or result.avoids(code, joint) }
+
   var total = zero
   for term in sum.terms {
+    invariant code.extends(old code)
+    invariant every joint: JointId { sum.has(joint) or total.avoids(code, joint) }
+
+    prove sum.has(term.joint)
     input = of_line(code.line_for(:input(term.joint)))
     total = add(edit code, total, input.scaled(term.factor.to_float()))
   }
@@ -87,6 +122,10 @@ fn of_terms(edit code: Code, sum: Linear) -> Value {
 
 // A turn, as the cosine and sine of its angle.
 pub data Rotation { cosine: Value, sine: Value }
+
+pub spec fn Rotation.avoids(self, code: Code, joint: JointId) -> Bool {
+  @cosine.avoids(code, joint) and @sine.avoids(code, joint)
+}
 
 // Whether both are just a line or its negative, with no factor that was rounded.
 spec fn Rotation.is_of_lines(self) -> Bool {
@@ -106,11 +145,23 @@ pub spec fn Rotation.has_lines_of(self, other: Rotation) -> Bool {
 pub type Rotations { pub readonly by_base: Map<Linear, Rotation> }
   claim every _, rotation in @by_base { rotation.is_of_lines() }
 
+// Whether each one's lines are in `code`, and read only the joints of its own angle.
+pub spec fn Rotations.are_in(self, code: Code) -> Bool {
+  every base, rotation in @by_base {
+    every joint: JointId { base.has(joint) or rotation.avoids(code, joint) }
+  }
+}
+
 pub fn Rotations.new() -> Rotations { Rotations { by_base: Map() } }
 
 // Related angles have one base, and so get the same two lines.
 pub fn of_angle(edit code: Code, edit known: Rotations, angle: Linear) -> Rotation {
   spec base = angles.reduce(angle).base
+  proved require known.are_in(code)
+  claim known.are_in(code)
+  claim code.extends(old code)
+  claim every joint: JointId { angle.has(joint) or result.avoids(code, joint) }
+
   claim if not angle.terms.is_empty() {
     known.by_base.get(base) is some(shared) and result.has_lines_of(shared)
   }
@@ -136,6 +187,7 @@ pub fn of_angle(edit code: Code, edit known: Rotations, angle: Linear) -> Rotati
 
   spec unturned = rotation
   for _ in 0..reduced.quarters {
+    invariant every joint: JointId { angle.has(joint) or rotation.avoids(code, joint) }
     invariant if unturned.is_of_lines() {
       rotation.is_of_lines() and rotation.has_lines_of(unturned)
     }
@@ -149,6 +201,8 @@ pub fn of_angle(edit code: Code, edit known: Rotations, angle: Linear) -> Rotati
 
 fn of_varying_angle(edit code: Code, angle: Linear) -> Rotation {
   claim result.is_of_lines()
+  claim code.extends(old code)
+  claim every joint: JointId { angle.has(joint) or result.avoids(code, joint) }
 
   joints = of_terms(edit code, angle)
   radians = add(edit code, joints, constant(angle.constant.to_float().to_radians()))
@@ -160,6 +214,8 @@ fn of_varying_angle(edit code: Code, angle: Linear) -> Rotation {
 
 // The two special cases let terms cancel that would otherwise differ in their last digit.
 fn of_fixed_angle(degrees: Ratio) -> Rotation {
+  claim result.sine.line is none and result.cosine.line is none
+
   size = degrees.to_float().abs()
   (cosine, sine) = if size == 45.0 {
     (F64(0.5).sqrt(), F64(0.5).sqrt())

@@ -34,6 +34,48 @@ pub proof fn nothing_is_computed_twice(code: Code, a: Size, b: Size) {
 // Whether a line reads this joint, itself or through its operands.
 pub spec fn Code.reads(self, line: Int, joint: JointId) -> Bool { reads_in(@lines, line, joint) }
 
+// Whether the line is there, and doesn't read this joint.
+pub spec fn Code.avoids(self, line: Int, joint: JointId) -> Bool {
+  0 <= line < @lines.size and not @reads(line, joint)
+}
+
+// Whether the lines of `earlier` still avoid all that they did.
+pub spec fn Code.extends(self, earlier: Code) -> Bool {
+  earlier.lines.size <= @lines.size and every line in 0..earlier.lines.size {
+    every joint: JointId { @reads(line, joint) == earlier.reads(line, joint) }
+  }
+}
+
+proof fn later_lines_change_nothing(
+  earlier: [Operation],
+  lines: [Operation],
+  line: Int,
+  joint: JointId,
+) {
+  require earlier.is_prefix_of(lines) and line < earlier.size
+  decreases max(line, 0)
+  claim reads_in(lines, line, joint) == reads_in(earlier, line, joint)
+
+  if earlier.get(line) is some(:sum(a, b) | :difference(a, b) | :product(a, b)) {
+    if a < line { later_lines_change_nothing(earlier, lines, a, joint) }
+    if b < line { later_lines_change_nothing(earlier, lines, b, joint) }
+  }
+
+  if earlier.get(line) is some(:sine(a) | :cosine(a)) and a < line {
+    later_lines_change_nothing(earlier, lines, a, joint)
+  }
+}
+
+// Whether a line for this operation would avoid the joint.
+pub spec fn Code.would_avoid(self, operation: Operation, joint: JointId) -> Bool {
+  match operation {
+    :input(id) => id != joint
+    :number(_) => true
+    :sum(a, b) | :difference(a, b) | :product(a, b) => @avoids(a, joint) and @avoids(b, joint)
+    :sine(a) | :cosine(a) => @avoids(a, joint)
+  }
+}
+
 spec fn reads_in(lines: [Operation], line: Int, joint: JointId) -> Bool {
   decreases max(line, 0)
 
@@ -48,13 +90,25 @@ spec fn reads_in(lines: [Operation], line: Int, joint: JointId) -> Bool {
 }
 
 pub fn Code.new() -> Code { Code { lines: [], positions: Map() } }
-pub fn Code.find(self, operation: Operation) -> Size? { @positions.get(operation) }
+
+pub fn Code.find(self, operation: Operation) -> Size? {
+  claim if result is some(line) {
+    every joint: JointId {
+      if @would_avoid(operation, joint) { @avoids(line, joint) }
+    }
+  }
+
+  @positions.get(operation)
+}
 
 // Returns the line that computes `operation`, and adds it if there's none yet.
 pub fn Code.line_for(edit self, operation: Operation) -> Size {
   proved require operation is not :sine(_) | :cosine(_)
   claim result < @lines.size and @lines[result] == operation
-  claim (old @lines).is_prefix_of(@lines)
+  claim (old @lines).is_prefix_of(@lines) and @extends(old self)
+  claim every joint: JointId {
+    if (old self).would_avoid(operation, joint) { @avoids(result, joint) }
+  }
 
   @find_or_add(operation)
 }
@@ -62,6 +116,10 @@ pub fn Code.line_for(edit self, operation: Operation) -> Size {
 // This is apart from `line_for` so that a claim can say who may take a sine.
 pub fn Code.sine_and_cosine_for(edit self, angle: Size) -> (Size, Size) {
   claim @lines.get(result.0) == :sine(angle) and @lines.get(result.1) == :cosine(angle)
+  claim @extends(old self)
+  claim every joint: JointId {
+    if (old self).avoids(angle, joint) { @avoids(result.0, joint) and @avoids(result.1, joint) }
+  }
 
   sine = @find_or_add(:sine(angle))
   (sine, @find_or_add(:cosine(angle)))
@@ -70,11 +128,22 @@ pub fn Code.sine_and_cosine_for(edit self, angle: Size) -> (Size, Size) {
 fn Code.find_or_add(edit self, operation: Operation) -> Size {
   require operation.operands().all(operand => operand < @lines.size)
   claim result < @lines.size and @lines[result] == operation
-  claim (old @lines).is_prefix_of(@lines)
+  claim (old @lines).is_prefix_of(@lines) and @extends(old self)
+  claim every joint: JointId {
+    if (old self).would_avoid(operation, joint) { @avoids(result, joint) }
+  }
 
   if @find(operation) is some(line) { return line }
   @positions[operation] = @lines.size
   @lines.push(operation)
+  prove every line in 0..old @lines.size {
+    every joint: JointId {
+      reads_in(@lines, line, joint) == reads_in(old @lines, line, joint)
+    }
+  } by {
+    later_lines_change_nothing(old @lines, @lines, line, joint)
+  }
+
   @lines.size - 1
 }
 
@@ -164,8 +233,13 @@ proof fn search_finds_input(code: Code, found: [Size], line: Size, joint: JointI
 
 // Copies just the lines that `wanted` depend on, and returns where each of them now is.
 pub fn Code.copy_from(edit self, draft: Code, wanted: [Size]) -> Map<Size, Size> {
+  claim @extends(old self)
+  claim @has_copies(draft, result)
+
   var moved = Map<Size, Size>()
   for line in draft.needed_for(wanted) {
+    invariant @extends(old self) and @has_copies(draft, moved)
+
     copied = @find_or_add(match draft.lines[line] {
       :input(joint) => :input(joint)
       :number(bits) => :number(bits)
@@ -180,6 +254,15 @@ pub fn Code.copy_from(edit self, draft: Code, wanted: [Size]) -> Map<Size, Size>
   }
 
   moved
+}
+
+// Whether each line that was moved avoids all that it did in the draft.
+pub spec fn Code.has_copies(self, draft: Code, moved: Map<Size, Size>) -> Bool {
+  every line, copied in moved {
+    copied < @lines.size and every joint: JointId {
+      if draft.avoids(line, joint) { @avoids(copied, joint) }
+    }
+  }
 }
 
 // Returns every line's value at a pose, which has a value for each joint.

@@ -26,6 +26,12 @@ type Vector = [Value; 3]
 const zero_vector: Vector = [algebra.zero; 3]
 
 pub fn derive(robot: Robot) -> Formulas {
+  // A joint that can't move a tool is nowhere in its formulas, and one that can has a rate.
+  claim result.tools.size == robot.tools().size
+  claim every at, tool in robot.tools() {
+    result.tools[at].has_just_joints_of(tool, linear.of_joints(robot), result.code)
+  }
+
   // Across all the tools, no base angle has its sine and cosine derived twice, and there's no other
   // way to get one.
   claim before algebra.of_varying_angle(_, base) {
@@ -37,7 +43,13 @@ pub fn derive(robot: Robot) -> Formulas {
   // Simplifying leaves lines behind that nothing uses, so it's done in a draft.
   var draft = Code(), known = Rotations(), formulas = Formulas { code: Code(), tools: [] }
   joint_values = linear.of_joints(robot)
-  for tool in robot.tools() {
+  tools = robot.tools()
+  for at, tool in tools {
+    invariant known.are_in(draft) and formulas.tools.size == at
+    invariant every done in 0..at {
+      formulas.tools[done].has_just_joints_of(tools[done], joint_values, formulas.code)
+    }
+
     invariant every algebra.of_varying_angle(_, base) returned _ { known.by_base.has(base) }
 
     drafted = derive_tool(edit draft, edit known, tool, joint_values)
@@ -46,6 +58,39 @@ pub fn derive(robot: Robot) -> Formulas {
   }
 
   formulas
+}
+
+spec fn ToolFormulas.has_just_joints_of(
+  self,
+  tool: Tool,
+  joint_values: [Linear],
+  code: Code,
+) -> Bool {
+  every joint: JointId {
+    linear.moves(joint, tool.chain, joint_values) == (any rate in @rates { rate.joint == joint })
+      and (linear.moves(joint, tool.chain, joint_values) or @avoids(code, joint))
+  }
+}
+
+spec fn ToolFormulas.avoids(self, code: Code, joint: JointId) -> Bool {
+  outputs_avoid(@position, code, joint)
+    and every rate in @rates { outputs_avoid(rate.vector, code, joint) }
+}
+
+spec fn outputs_avoid(vector: [Output; 3], code: Code, joint: JointId) -> Bool {
+  every output in vector { code.avoids(output.line, joint) }
+}
+
+spec fn avoid(values: [Value], code: Code, joint: JointId) -> Bool {
+  every value in values { value.avoids(code, joint) }
+}
+
+spec fn vectors_avoid(vectors: [Vector], code: Code, joint: JointId) -> Bool {
+  every vector in vectors { avoid(vector, code, joint) }
+}
+
+spec fn rotations_avoid(rotations: [Rotation], code: Code, joint: JointId) -> Bool {
+  every rotation in rotations { rotation.avoids(code, joint) }
 }
 
 // Whether a joint appears in a tool's formulas: as one that it has a rate for, or as an input.
@@ -70,8 +115,18 @@ pub fn ToolFormulas.lines(self) -> List<Size> {
 }
 
 fn ToolFormulas.renumbered(self, moved: Map<Size, Size>) -> ToolFormulas {
+  claim result.rates.size == @rates.size and is_renumbered(@position, result.position, moved)
+  claim every at, rate in @rates {
+    result.rates[at].joint == rate.joint
+      and is_renumbered(rate.vector, result.rates[at].vector, moved)
+  }
+
   rates = @rates.map(rate => Rate { ..rate, vector: renumber(rate.vector, moved) })
   ToolFormulas { ..self, position: renumber(@position, moved), rates }
+}
+
+spec fn is_renumbered(before: [Output; 3], after: [Output; 3], moved: Map<Size, Size>) -> Bool {
+  every axis in 0..3 { moved.get(before[axis].line) == after[axis].line }
 }
 
 fn renumber(vector: [Output; 3], moved: Map<Size, Size>) -> [Output; 3] {
@@ -90,27 +145,110 @@ fn derive_tool(
   joint_values: [Linear],
 ) -> ToolFormulas {
   proved require every value in joint_values { value.constant.value() == fractions.whole(0) }
+  proved require known.are_in(code)
+  claim known.are_in(code)
+  claim result.has_just_joints_of(tool, joint_values, code)
 
   chain = frames.of_chain(tool.chain, joint_values)
-  rotations = chain.map(
-    frame => algebra.of_angle(edit code, edit known, frame.turn?.angle else linear.zero())
-  )
+  rotations = rotation_by_frame(edit code, edit known, chain)
+  spec rotated = code
   travel = travel_by_frame(edit code, chain, rotations)
   position = outputs(edit code, travel[0])
-  rates = linear.moving_joints(tool.chain, joint_values).keys().sorted().map(joint => {
-    rate = rate_of_travel(edit code, chain, rotations, travel, joint)
-    Rate { joint, vector: outputs(edit code, rate) }
-  })
+  joints = linear.moving_joints(tool.chain, joint_values).keys().sorted()
+  prove code.extends(rotated)
+  prove every joint: JointId {
+    if frames.avoid(chain, joint) { rotations_avoid(rotations, rotated, joint) }
+  }
+
+  prove every joint: JointId {
+    if frames.avoid(chain, joint) { rotations_avoid(rotations, code, joint) }
+  }
+
+  prove every joint: JointId {
+    if frames.avoid(chain, joint) { vectors_avoid(travel, code, joint) }
+  }
+
+  rates = rates_for(edit code, chain, rotations, travel, joints)
+  prove code.extends(rotated)
+  prove every joint: JointId {
+    joints.has(joint) == linear.moves(joint, tool.chain, joint_values)
+  }
 
   ToolFormulas { name: tool.name, position, rates }
+}
+
+fn rotation_by_frame(edit code: Code, edit known: Rotations, chain: [Frame]) -> List<Rotation> {
+  proved require known.are_in(code)
+  claim known.are_in(code)
+  claim every joint: JointId {
+    if frames.avoid(chain, joint) { rotations_avoid(result, code, joint) }
+  }
+
+  var rotations = List<Rotation>()
+  for frame in chain {
+    invariant known.are_in(code)
+    invariant every joint: JointId {
+      if frames.avoid(chain, joint) { rotations_avoid(rotations, code, joint) }
+    }
+
+    rotations.push(algebra.of_angle(edit code, edit known, frame.turn?.angle else linear.zero()))
+  }
+
+  rotations
+}
+
+fn rates_for(
+  edit code: Code,
+  chain: [Frame],
+  rotations: [Rotation],
+  travel: [Vector],
+  inputs: [JointId],
+) -> List<Rate> {
+  claim result.size == inputs.size and every at, rate in result { rate.joint == inputs[at] }
+  claim code.extends(old code)
+  claim every joint: JointId {
+    if rotations_avoid(rotations, old code, joint) and vectors_avoid(travel, old code, joint) {
+      every rate in result { outputs_avoid(rate.vector, code, joint) }
+    }
+  }
+
+  var rates = List<Rate>()
+  for done, input in inputs {
+    invariant code.extends(old code)
+    invariant rates.size == done and every at, rate in rates { rate.joint == inputs[at] }
+    invariant every joint: JointId {
+      if rotations_avoid(rotations, old code, joint) and vectors_avoid(travel, old code, joint) {
+        every rate in rates { outputs_avoid(rate.vector, code, joint) }
+      }
+    }
+
+    vector = rate_of_travel(edit code, chain, rotations, travel, input)
+    rates.push(Rate { joint: input, vector: outputs(edit code, vector) })
+  }
+
+  rates
 }
 
 // Returns how far the chain travels in each frame and those below it, along the axes of the frame's
 // parent. The first is therefore the tool's position.
 fn travel_by_frame(edit code: Code, chain: [Frame], rotations: [Rotation]) -> List<Vector> {
+  claim code.extends(old code)
+  claim every joint: JointId {
+    if frames.avoid(chain, joint) and rotations_avoid(rotations, old code, joint) {
+      vectors_avoid(result, code, joint)
+    }
+  }
+
   var travel = List.filled(chain.size, zero_vector)
   for at, frame in reverse chain {
-    own = by_axis(axis => algebra.of_length(edit code, frame.offset[axis]))
+    invariant code.extends(old code)
+    invariant every joint: JointId {
+      if frames.avoid(chain, joint) and rotations_avoid(rotations, old code, joint) {
+        vectors_avoid(travel, code, joint)
+      }
+    }
+
+    own = of_offset(edit code, frame.offset)
     travel[at] = add(edit code, own, travel[at])
     turn = frame.turn else continue
     travel[at] = rotate(edit code, travel[at], turn.axis, rotations[at])
@@ -127,15 +265,29 @@ fn rate_of_travel(
   chain: [Frame],
   rotations: [Rotation],
   travel: [Vector],
-  joint: JointId,
+  input: JointId,
 ) -> Vector {
+  claim code.extends(old code)
+  claim every joint: JointId {
+    if rotations_avoid(rotations, old code, joint) and vectors_avoid(travel, old code, joint) {
+      avoid(result, code, joint)
+    }
+  }
+
   var rates = List.filled(chain.size, zero_vector)
   for at, frame in reverse chain {
-    own = by_axis(axis => algebra.constant(frame.offset[axis].factor_of(joint).to_float()))
+    invariant code.extends(old code)
+    invariant every joint: JointId {
+      if rotations_avoid(rotations, old code, joint) and vectors_avoid(travel, old code, joint) {
+        vectors_avoid(rates, code, joint)
+      }
+    }
+
+    own = by_axis(axis => algebra.constant(frame.offset[axis].factor_of(input).to_float()))
     rates[at] = add(edit code, own, rates[at])
     turn = frame.turn else continue
     carried = rotate(edit code, rates[at], turn.axis, rotations[at])
-    swept = sweep(travel[at], turn.axis, turn.angle.factor_of(joint).to_float())
+    swept = sweep(travel[at], turn.axis, turn.angle.factor_of(input).to_float())
     rates[at] = add(edit code, swept, carried)
     rates[turn.parent] = add(edit code, rates[at], rates[turn.parent])
   }
@@ -152,11 +304,30 @@ fn sweep(vector: Vector, about: Axis, speed: F64) -> Vector {
   velocity
 }
 
+fn of_offset(edit code: Code, offset: [Linear; 3]) -> Vector {
+  claim code.extends(old code)
+  claim every joint: JointId {
+    if (every length in offset { not length.has(joint) }) { avoid(result, code, joint) }
+  }
+
+  by_axis(axis => algebra.of_length(edit code, offset[axis]))
+}
+
 fn add(edit code: Code, a: Vector, b: Vector) -> Vector {
+  claim code.extends(old code)
+  claim every joint: JointId {
+    if avoid(a, old code, joint) and avoid(b, old code, joint) { avoid(result, code, joint) }
+  }
+
   by_axis(axis => algebra.add(edit code, a[axis], b[axis]))
 }
 
 fn rotate(edit code: Code, vector: Vector, about: Axis, by: Rotation) -> Vector {
+  claim code.extends(old code)
+  claim every joint: JointId {
+    if avoid(vector, old code, joint) and by.avoids(old code, joint) { avoid(result, code, joint) }
+  }
+
   (u, v) = (Int(about.next), Int(about.next.next))
   var turned = vector
   turned[u] = dot(edit code, [by.cosine, by.sine.negated()], [vector[u], vector[v]])
@@ -165,12 +336,22 @@ fn rotate(edit code: Code, vector: Vector, about: Axis, by: Rotation) -> Vector 
 }
 
 fn dot(edit code: Code, a: [Value; 2], b: [Value; 2]) -> Value {
+  claim code.extends(old code)
+  claim every joint: JointId {
+    if avoid(a, old code, joint) and avoid(b, old code, joint) { result.avoids(code, joint) }
+  }
+
   first = algebra.multiply(edit code, a[0], b[0])
   second = algebra.multiply(edit code, a[1], b[1])
   algebra.add(edit code, first, second)
 }
 
 fn outputs(edit code: Code, vector: Vector) -> [Output; 3] {
+  claim code.extends(old code)
+  claim every joint: JointId {
+    if avoid(vector, old code, joint) { outputs_avoid(result, code, joint) }
+  }
+
   by_axis(axis => Output {
     line: vector[axis].unsigned_line(edit code),
     is_negated: vector[axis].factor < 0.0,

@@ -34,6 +34,14 @@ pub spec fn are_simplified(frames: [Frame]) -> Bool {
   }
 }
 
+// Whether a joint has no part in any of the frames' angles or offsets.
+pub spec fn avoid(frames: [Frame], joint: JointId) -> Bool {
+  every frame in frames {
+    (every length in frame.offset { not length.has(joint) })
+      and if frame.turn is some(turn) { not turn.angle.has(joint) }
+  }
+}
+
 // Whether every fixed turn is a multiple of 90 degrees.
 pub spec fn has_only_right_angles(chain: [Step]) -> Bool {
   every step in chain {
@@ -97,6 +105,9 @@ pub spec fn exact_travel(
 pub fn of_chain(chain: [Step], joint_values: [Linear]) -> List<Frame> {
   proved require every value in joint_values { value.constant.value() == fractions.whole(0) }
   claim are_simplified(result)
+  claim every joint: JointId {
+    linear.moves(joint, chain, joint_values) or avoid(result, joint)
+  }
 
   // Right angles leave nothing behind to round: what's left of each turn is just joints.
   claim if has_only_right_angles(chain) { has_no_fixed_turn(result) }
@@ -109,6 +120,10 @@ pub fn of_chain(chain: [Step], joint_values: [Linear]) -> List<Frame> {
   var walk = Walk {}
   for at, step in chain {
     spec done = chain[..at]
+
+    invariant every joint: JointId {
+      linear.moves(joint, chain, joint_values) or avoid(walk.frames, joint)
+    }
 
     invariant if has_only_right_angles(done) { has_no_fixed_turn(walk.frames) }
     invariant if has_only_right_angles(done) { walk.faces_as(done) }
@@ -140,6 +155,12 @@ fn Walk.take_step(edit self, step: Step, joint_values: [Linear], done: ProofOnly
   spec was_square =
     has_only_right_angles([step]) and has_no_fixed_turn(old @frames) and (old self).faces_as(done)
   proved require every value in joint_values { value.constant.value() == fractions.whole(0) }
+  claim every joint: JointId {
+    if avoid(old @frames, joint) {
+      avoid(@frames, joint) or linear.moves(joint, [step], joint_values)
+    }
+  }
+
   claim if was_square { has_no_fixed_turn(@frames) and @faces_as(done + [step]) }
   claim if was_square
       and not has_turning_joint([step])
@@ -180,6 +201,10 @@ fn Walk.parallel_turn(self, axis: Axis) -> Turn? {
 }
 
 fn Walk.slide(edit self, axis: Axis, length: Linear) {
+  claim every joint: JointId {
+    if avoid(old @frames, joint) { avoid(@frames, joint) or length.has(joint) }
+  }
+
   claim @right_angles == old @right_angles and @frames.size == old @frames.size
   claim every at, frame in @frames { frame.turn == (old @frames)[at].turn }
   claim if @frames.size == 1 {
@@ -199,6 +224,10 @@ fn Walk.slide(edit self, axis: Axis, length: Linear) {
 }
 
 fn Walk.turn(edit self, axis: Axis, angle: Linear) {
+  claim every joint: JointId {
+    if avoid(old @frames, joint) { avoid(@frames, joint) or angle.has(joint) }
+  }
+
   claim if has_no_fixed_turn(old @frames) and angle.constant.value().right_angles() is some(count) {
     has_no_fixed_turn(@frames)
       and @right_angles == (old @right_angles).turned(axis, count.floor_mod(4))
@@ -224,6 +253,10 @@ fn Walk.turn(edit self, axis: Axis, angle: Linear) {
 // A chain that comes back to an earlier orientation, as a parallelogram does, reuses its frame.
 fn Walk.enter(edit self, turn: Turn) {
   proved require turn.parent < @frames.size and turn.angle.constant.value().is_within_45()
+  claim every joint: JointId {
+    if avoid(old @frames, joint) { avoid(@frames, joint) or turn.angle.has(joint) }
+  }
+
   claim @right_angles == old @right_angles
   claim @frames == old @frames
     or (not turn.angle.is_zero()
