@@ -149,6 +149,11 @@ fn derive_tool(
   claim known.are_in(code)
   claim result.has_just_joints_of(tool, joint_values, code)
 
+  // Right angles take no arithmetic, so they can't round anything.
+  claim if frames.has_only_right_angles(tool.chain) and not frames.has_turning_joint(tool.chain) {
+    rotate never called
+  }
+
   chain = frames.of_chain(tool.chain, joint_values)
   rotations = rotation_by_frame(edit code, edit known, chain)
   spec rotated = code
