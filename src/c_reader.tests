@@ -1,0 +1,108 @@
+import ./c_header
+import ./description
+import ./examples { arm, random_description }
+
+// Prints the robot's header, changes it, and says what the reader makes of that.
+fn verdict(robot: Robot, change: fn(Text) -> Text) -> Text {
+  derived = formulas.derive(robot)
+  confirm(change(c_header.print(robot, derived, "arm")), "arm", robot, derived) catch misprint {
+    return misprint.message
+  }
+
+  "accepted"
+}
+
+test "the printed C reads back as the formulas" (seed: u32) {
+  expect verdict(description.parse(random_description(seed)), text => text) == "accepted"
+}
+
+test "so it does with extreme numbers, names from C, unused joints or none" {
+  steps = each(
+    "move x 1e300, move y -2.5e-300, move z 1e21, turn x 1e-7, move y 1e15",
+    "turning in about z, move x 1, turning sin about x, turning t1 about y, sliding double along z",
+    "turning roll about z, move z 1",
+    "",
+  )
+  expect verdict(arm(steps), text => text) == "accepted"
+}
+
+test "brackets and spaces that C ignores are ignored" {
+  robot = arm("sliding a along -x, gear b = 2 * a, sliding b along -y")
+  for other in ["-(2.0 * in->q_a)", "(-2.0)*in->q_a", "2.0 * (-in->q_a)", "-(-(-2e0)) * in->q_a"] {
+    expect verdict(robot, text => changed(text, "-2.0 * in->q_a", other)) == "accepted"
+  }
+}
+
+fn changed(text: Str, from: Str, to: Str) -> Text {
+  (before, after) = text.cut_text(from)
+  "{before}{to}{after else panic("the header has no `{from}`:\n{text}")}"
+}
+
+const wrist =
+  "turning a about z, move x 2, turning b about y, sliding c along -x, move -x 3, move z 1"
+
+const no_such_operation = "the formulas have no such operation"
+
+const slips: List<(Text, Text, Text)> = [
+  ("c_b + s_b * t1", "(c_b + s_b) * t1", no_such_operation),
+  ("s_b - c_b * t1", "s_b - c_b * in->q_c + 3.0", no_such_operation),
+  ("s_b - c_b", "s_b + c_b", no_such_operation),
+  ("2.0 + t3", "-2.0 + t3", "a term has a sign of its own"),
+  ("sin(in->q_a)", "sin(-in->q_a)", "an angle has a sign of its own"),
+  ("= -t6", "= t6", "tool_tip.per_a[0] gets the wrong value"),
+  ("= t5", "= t6", "tool_tip.position[0] gets the wrong value"),
+  ("3.0", "3.0000000000000004", no_such_operation),
+  ("3.0", "3", "3 isn't a double"),
+  ("3.0", "3.0.", "3.0. isn't a double"),
+  ("q_c + ", "q_b + ", no_such_operation),
+  ("q_c + ", "c + ", "c isn't an input"),
+  ("double t6", "double t5", "t5 is defined twice"),
+  ("double t6", "double sin", "`sin` isn't a safe name"),
+  ("2.0 + t3", "2.0 + t4", "t4 is used before it's defined"),
+  ("= s_b;", "= sin(in->q_b);", "a sine or cosine is computed twice"),
+  ("per_c[2] =", "per_c[1] =", "tool_tip.per_c[1] isn't a field that's still to be set"),
+  ("out->tool_tip.per_c[2]", "// ", "tool_tip.per_c[2] is never set"),
+  ("double q_b;", "float q_b;", "expected `double q_b;`"),
+  ("per_b[3]", "per_b[2]", "expected `double per_b[3];`"),
+]
+
+test "a slip in a bracket, a sign, a number or a name is refused" {
+  (from, to, message) = slips[each(0..slips.size)]
+  expect verdict(arm(wrist), text => changed(text, from, to)) == message
+}
+
+test "no sign, bracket, digit or statement of the function can change unnoticed" (
+  seed: u32,
+  position: u16,
+) {
+  robot = description.parse(random_description(seed))
+  found = verdict(robot, text => {
+    var lines = text.lines().map(line => "{line}")
+    statements = List.filled_by(lines.size, at => at).filter(at => lines[at].contains(" = "))
+    at = statements[Int(position) % statements.size]
+    (target, value) = lines[at].cut('=')
+    rest = value else ""
+    lines[at] = match each(0..4) {
+      0 if rest.contains(" + ") => "{target}={changed(rest, " + ", " - ")}"
+      1 if rest.has('(') => "{target}={rest.replace("(", "").replace(")", "")}"
+      2 if rest.has('.') => "{target}={changed(rest, ".", "1.")}"
+      else => ""
+    }
+
+    lines.join("\n") + "\n"
+  })
+
+  expect found != "accepted"
+}
+
+test "two rates for one joint are refused" {
+  robot = arm("sliding a along x")
+  var wrong = formulas.derive(robot)
+  wrong.tools[0].rates.push(wrong.tools[0].rates[0])
+  confirm(c_header.print(robot, wrong, "arm"), "arm", robot, wrong) catch misprint {
+    expect "{misprint}" == "line 17 of the C doesn't match the formulas: per_a is declared twice"
+    return
+  }
+
+  expect false
+}
