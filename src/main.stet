@@ -3,6 +3,7 @@ import io
 import printf
 import system
 import ./c_header
+import ./c_reader
 import ./check
 import ./description
 import ./formulas
@@ -43,12 +44,24 @@ fn run(options: Options) {
     any c_header.print returned text { bytes == text.bytes }
   }
 
+  // And that very text has been read back as those formulas.
+  claim before io.write_stdout(bytes) {
+    any c_reader.confirm(header, name, read_robot, confirmed) returned _ {
+      bytes == header.bytes
+        and name == options.name
+        and check.verify(read_robot, confirmed, options.samples) returned _
+    }
+  }
+
+  claim if succeeds { io.write_stdout.calls.size == 1 }
   claim never uses Stdout except [io.write_stdout]
 
   robot = description.parse(read_description(options.file))
   derived = formulas.derive(robot)
   worst_error = check.verify(robot, derived, options.samples)
-  io.write_stdout(c_header.print(robot, derived, options.name))
+  header = c_header.print(robot, derived, options.name)
+  c_reader.confirm(header, options.name, robot, derived)
+  io.write_stdout(header)
   io.print_error(summary(options.samples, worst_error))
 }
 
@@ -68,6 +81,7 @@ fn main() -> u8 {
     return match failure {
       description.Mistake(mistake) => report(1, "{mistake}")
       check.Refusal(refusal) => report(3, "no code was printed: {refusal}")
+      c_reader.Misprint(misprint) => report(3, "no code was printed: {misprint}")
       io.Error(error) => report(2, "{error}")
     }
   }
