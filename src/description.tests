@@ -1,3 +1,5 @@
+import ./examples { random_description }
+
 fn refusal(text: Str) -> Text {
   _ = parse(text) catch mistake {
     return if mistake.line is some(line) { "{line}: {mistake.message}" } else { mistake.message }
@@ -81,4 +83,96 @@ test "a joint is geared once, and not in a circle" {
   expect refusal("{three_joints}gear a = b\ngear a = c") == "6: `a` is already geared"
   expect refusal("{three_joints}gear a = b\ngear b = c\ngear c = b")
     == "6: the gears make `b` drive itself"
+}
+
+// The formulas and the matrices both start from what's read, so the check can't see a misreading.
+// These types plan a robot, which is then written out as text and also built directly.
+type Few<T> = List<T> where it.size <= 6
+type Divisor = Int where 1 <= it <= 9
+data Number { hundredths: i16, divisor: Divisor }
+
+data PlannedStep {
+  motion: Motion,
+  direction: Direction,
+  fixed: Number?,
+  drivers: Few<(u8, Number)>,
+}
+
+data PlannedLink { parent: u8?, is_tool: Bool, steps: Few<PlannedStep> }
+
+fn Number.value(self) -> Ratio {
+  ratio.whole(@hundredths).divided_by(ratio.whole(100 * @divisor)) else panic("it's at least 100")
+}
+
+fn Number.sign(self) -> Str {
+  if @hundredths < 0 { "-" } else { "+" }
+}
+
+fn Number.unsigned(self) -> Text {
+  size = Int(@hundredths).abs()
+  if @divisor == 1 { "{size / 100}.{(size % 100).zero_pad(2)}" } else { "{size}e-2/{@divisor}" }
+}
+
+type Plan {
+  lines: List<Text> = [],
+  gear_lines: List<Text> = [],
+  links: List<Link> = [],
+  joints: List<Joint> = [],
+}
+
+fn Plan.add_link(edit self, planned: PlannedLink) {
+  at = @links.size
+  parent = if at == 0 { none } else { planned.parent.map(number => LinkId(Int(number) % at)) }
+  parent_name = parent.map(id => "l{Int(id)}") else "base"
+  @lines.push("{if planned.is_tool { "tool" } else { "link" }} l{at} on {parent_name}")
+  var link = Link { name: "l{at}", parent, is_tool: planned.is_tool }
+  for step in planned.steps { link.steps.push(@add_step(step)) }
+  @links.push(link)
+}
+
+fn Plan.add_step(edit self, planned: PlannedStep) -> Step {
+  (motion, direction) = (planned.motion, planned.direction)
+  axis = "{if direction.is_negative { "-" } else { "" }}{direction.axis.name}"
+  if planned.fixed is some(number) {
+    verb = if motion == :turn { "turn" } else { "move" }
+    @lines.push("  {verb} {axis} {number.sign()}{number.unsigned()}  # {verb} x 1")
+    return Step { motion, direction, amount: :fixed(number.value()) }
+  }
+
+  at = @joints.size
+  @lines.push(
+    if motion == :turn { "turning j{at} about {axis}" } else { "sliding j{at} along {axis}" }
+  )
+  var joint = Joint { name: "j{at}", motion }, terms = ""
+  for (driver, number) in planned.drivers.first_items(at) {
+    joint.drivers.push(Driver { joint: JointId(Int(driver) % at), ratio: number.value() })
+    terms.add(" {number.sign()} {number.unsigned()} * j{Int(driver) % at}")
+  }
+
+  if joint.is_geared() { @gear_lines.push("gear j{at} ={terms}") }
+  @joints.push(joint)
+  Step { motion, direction, amount: :joint(JointId(at)) }
+}
+
+test "a robot is read exactly as it's written, wherever its gears are" (
+  links: Few<PlannedLink>,
+  last: PlannedLink,
+  place: u8,
+) {
+  var plan = Plan {}
+  for link in links { plan.add_link(link) }
+  plan.add_link(PlannedLink { ..last, is_tool: true })
+  var lines = copy plan.lines
+  for line in plan.gear_lines { lines.insert(Int(place) % (plan.lines.size + 1), line) }
+
+  robot = parse(lines.join(each("\n", "\r\n", "\n\n")))
+  expect robot.links == plan.links
+  expect robot.joints == plan.joints
+}
+
+test "a mistake anywhere in a description is refused with its own line" (seed: u32, place: u8) {
+  var lines = random_description(seed).lines().map(line => "{line}")
+  at = Int(place) % (lines.size + 1)
+  lines.insert(at, each("move x", "link stray on nothing", "gear nothing = nothing", "turn q 1"))
+  expect refusal(lines.join("\n")).starts_with("{at + 1}: ")
 }
