@@ -34,4 +34,5 @@
 - Sample poses and speeds are the same on every run, with each input within pi of zero. An angle or
   a gear ratio so large that doubles lose the answer fails the check.
 - A robot with no joints gets a function that takes only `out`.
+- Lines end with LF or CR LF. A lone CR in the middle of a comment is a mistake.
 - Only the first mistake is reported. The check's summary goes to standard error.

@@ -33,7 +33,13 @@ data Gear { line: Int, drivers: List<(Text, Ratio)> }
 pub fn parse(text: Str) -> Robot {
   var reader = Reader {}
   for index, line in text.trim_prefix("\u{feff}").lines() {
-    var input = scan.new(line.cut('#').0)
+    // An editor may show a CR as a line break, and a comment would then hide the steps after it.
+    (statement, comment) = line.cut('#')
+    if comment is some(rest) and rest.trim_end().has('\r') {
+      fail Mistake { line: index + 1, message: "a line has to end with LF, and not just CR" }
+    }
+
+    var input = scan.new(statement)
     if input.skip_to_token() is none { continue }
     reader.read_statement(edit input, index + 1) catch e {
       fail Mistake { line: index + 1, message: e.message }

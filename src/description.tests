@@ -33,6 +33,12 @@ test "a file from Windows is read" {
   expect parse("\u{feff}tool t on base\r\n\tmove x 1\r\n") == parse("tool t on base\nmove x 1")
 }
 
+test "a comment doesn't swallow the steps after a lone CR" {
+  expect refusal("tool t on base  # the tip\rmove x 1\r")
+    == "1: a line has to end with LF, and not just CR"
+  expect refusal("tool t on base  # the tip\r\r\nmove x 1  # the end\r") == "accepted"
+}
+
 const bad_lines: List<(Text, Text)> = [
   ("slide x 1", "expected link, tool, move, turn, sliding, turning or gear"),
   ("link t on base", "`t` is already a link"),
