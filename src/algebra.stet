@@ -109,10 +109,6 @@ fn of_terms(edit code: Code, sum: Linear) -> Value {
 
   var total = zero
   for term in sum.terms {
-    invariant code.extends(old code)
-    invariant every joint: JointId { sum.has(joint) or total.avoids(code, joint) }
-
-    prove sum.has(term.joint)
     input = of_line(code.line_for(:input(term.joint)))
     total = add(edit code, total, input.scaled(term.factor.to_float()))
   }

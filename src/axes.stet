@@ -113,15 +113,11 @@ proof fn turns_commute(frame: Orientation, about: Axis, quarters: Quarters, loca
   claim frame.direction_of(local.turned(about, quarters)) == frame.direction_of(local)
     .turned(outer.axis, if outer.is_negative { (4 - quarters) % 4 } else { quarters })
 
-  prove component(frame.z, :x) == cross(frame.x, frame.y, :x)
-  prove component(frame.z, :y) == cross(frame.x, frame.y, :y)
-  prove component(frame.z, :z) == cross(frame.x, frame.y, :z)
   prove frame.x.axis != frame.y.axis
     and frame.z.axis != frame.x.axis
     and frame.z.axis != frame.y.axis
   prove frame.z.is_negative
     == ((frame.x.is_negative != frame.y.is_negative) != (frame.x.axis.next != frame.y.axis))
-  cases quarters, about, local.axis
 }
 
 // One entry of a direction's unit vector, which is exactly 0, 1 or -1.

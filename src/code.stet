@@ -155,10 +155,6 @@ pub fn Code.needed_for(self, wanted: [Size]) -> List<Size> {
   var search = Search { found: [], is_found: List.filled(@lines.size, false) }, next = 0
   search.add_all(wanted)
   while next < search.found.size {
-    invariant 0 <= next <= search.found.size
-    invariant every line in wanted { search.found.has(line) }
-    invariant has_all_operands(@lines, search.found, next)
-
     operation = @lines[search.found[next]]
     search.add_all(operation.operands())
     next += 1

@@ -18,7 +18,6 @@ pub fn greatest_common(a: Integer, b: Integer) -> Integer {
   while x.div_rem_floor(y) is some(division) {
     invariant gcd(x.value(), y.value()) == gcd(a.value(), b.value())
 
-    proof gcd_ignores_multiples(x.value(), y.value(), division.quotient.value())
     (x, y) = skip_ahead(y, division.remainder)
   }
 
@@ -36,8 +35,6 @@ fn skip_ahead(take x: Integer, take y: Integer) -> (Integer, Integer) {
   var first = Mix { of_x: 1, of_y: 0, leading: leading_bits(x, shift) }
   var second = Mix { of_x: 0, of_y: 1, leading: leading_bits(y, shift) }
   while second.leading.abs() >= 1 << 32 {
-    invariant gcd(first.value(x, y), second.value(x, y)) == gcd(x.value(), y.value())
-
     quotient = first.leading / second.leading
     proof gcd_ignores_multiples(first.value(x, y), second.value(x, y), quotient)
     (first, second) = (second, first.minus(quotient, second))
@@ -94,10 +91,8 @@ pub proof fn gcd_ignores_sign(a: Int, b: Int) {
   // Each of the two divides the other.
   left = cofactors(a, b)
   gcd_scales(gcd(a, b), -left.a, left.b)
-  prove gcd(-a, b) >= gcd(a, b)
   right = cofactors(-a, b)
   gcd_scales(gcd(-a, b), -right.a, right.b)
-  prove gcd(a, b) >= gcd(-a, b)
 }
 
 pub proof fn gcd_ignores_multiples(a: Int, b: Int, count: Int) {
@@ -112,7 +107,6 @@ pub proof fn gcd_ignores_multiples(a: Int, b: Int, count: Int) {
   prove gcd(b, a - count * b) >= gcd(a, b)
   right = cofactors(b, a - count * b)
   gcd_scales(gcd(b, a - count * b), right.b + count * right.a, right.a)
-  prove gcd(a, b) >= gcd(b, a - count * b)
 }
 
 test "it agrees with the library's, on long numbers too" (

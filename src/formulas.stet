@@ -218,15 +218,7 @@ fn rates_for(
   }
 
   var rates = List<Rate>()
-  for done, input in inputs {
-    invariant code.extends(old code)
-    invariant rates.size == done and every at, rate in rates { rate.joint == inputs[at] }
-    invariant every joint: JointId {
-      if rotations_avoid(rotations, old code, joint) and vectors_avoid(travel, old code, joint) {
-        every rate in rates { outputs_avoid(rate.vector, code, joint) }
-      }
-    }
-
+  for input in inputs {
     vector = rate_of_travel(edit code, chain, rotations, travel, input)
     rates.push(Rate { joint: input, vector: outputs(edit code, vector) })
   }

@@ -121,10 +121,6 @@ pub fn of_chain(chain: [Step], joint_values: [Linear]) -> List<Frame> {
   for at, step in chain {
     spec done = chain[..at]
 
-    invariant every joint: JointId {
-      linear.moves(joint, chain, joint_values) or avoid(walk.frames, joint)
-    }
-
     invariant if has_only_right_angles(done) { has_no_fixed_turn(walk.frames) }
     invariant if has_only_right_angles(done) { walk.faces_as(done) }
     invariant if has_only_right_angles(done) and not has_turning_joint(done) {
@@ -132,7 +128,6 @@ pub fn of_chain(chain: [Step], joint_values: [Linear]) -> List<Frame> {
     }
 
     walk.take_step(step, joint_values, proof_only(chain[..at]))
-    prove chain[..at + 1] == chain[..at] + [step]
   }
 
   walk.frames
@@ -237,10 +232,6 @@ fn Walk.turn(edit self, axis: Axis, angle: Linear) {
   so_far = @parallel_turn(axis) else Turn { parent: @current, axis, angle: linear.zero() }
   total = so_far.angle.plus(angle)
   (quarters, rest) = total.constant.split_right_angles()
-  prove if has_no_fixed_turn(@frames) {
-    so_far.angle.constant.value() == fractions.whole(0)
-      and total.constant.value() == angle.constant.value()
-  }
 
   prove if so_far.angle.terms.is_empty() and angle.terms.is_empty() { total.terms.is_empty() } by {
     prove if total.terms.size > 0 { total.has(total.terms[0].joint) }

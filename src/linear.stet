@@ -54,11 +54,7 @@ proof fn same_factors_make_same_terms(a: [Term], b: [Term]) {
   prove if b.size > 0 { factor_in(a, b[0].joint) == b[0].factor.value() }
 
   if a.size > 0 {
-    prove b.size > 0 and a[0].joint == b[0].joint
     ratio.equals_by_value(a[0].factor, b[0].factor)
-    prove every joint: JointId { factor_in(a[1..], joint) == factor_in(b[1..], joint) } by {
-      prove factor_in(a, joint) == factor_in(b, joint)
-    }
 
     same_factors_make_same_terms(a[1..], b[1..])
   }
@@ -177,7 +173,6 @@ fn of_drivers(drivers: [Driver], values: [Linear]) -> Linear {
 
   var sum = zero()
   for done, driver in drivers {
-    invariant sum.constant.value() == fractions.whole(0)
     invariant every input: JointId {
       sum.factor(input) == driven_factor(drivers[..done], values, input)
     }
@@ -205,11 +200,7 @@ pub fn moving_joints(chain: [Step], joint_values: [Linear]) -> Set<JointId> {
   claim every input: JointId { result.has(input) == moves(input, chain, joint_values) }
 
   var joints = Set<JointId>()
-  for done, step in chain {
-    invariant every input: JointId {
-      joints.has(input) == moves(input, chain[..done], joint_values)
-    }
-
+  for step in chain {
     :joint(id) = step.amount else continue
     joint_values[Int(id)].add_joints_to(edit joints)
   }
@@ -265,7 +256,6 @@ pub fn Linear.plus(self, other: Linear) -> Linear {
 
   var terms = copy @terms
   for done, term in other.terms {
-    invariant are_in_order(terms)
     invariant every joint: JointId {
       factor_in(terms, joint) == @factor(joint).plus(factor_in(other.terms[..done], joint))
     }

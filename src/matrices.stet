@@ -22,21 +22,11 @@ pub fn apply_gears(robot: Robot, take pose: List<F64>) -> List<F64> {
   }
 
   for at, id in robot.drive_order {
-    invariant pose.size == robot.joints.size
     invariant every done in 0..at { is_in_mesh(robot, pose, robot.drive_order[done]) }
-    invariant every input: JointId {
-      if robot.is_input(input) { identical(pose[Int(input)], (old pose)[Int(input)]) }
-    }
 
     joint = robot.joints[id]
     if not joint.is_geared() { continue }
-    spec before = pose
     pose[Int(id)] = driven_value(joint.drivers, pose)
-    prove every done in 0..=at { is_in_mesh(robot, pose, robot.drive_order[done]) } by {
-      drivers = robot.joints[robot.drive_order[done]].drivers
-      prove every driver in drivers { driver.joint != id }
-      only_drivers_matter(drivers, before, pose)
-    }
   }
 
   pose
@@ -58,25 +48,11 @@ spec fn sum_of_drivers(drivers: [Driver], pose: [F64]) -> F64 {
     + last.ratio.to_float() * (pose.get(Int(last.joint)) else 0.0)
 }
 
-proof fn only_drivers_matter(drivers: [Driver], a: [F64], b: [F64]) {
-  require every driver in drivers {
-    identical(a.get(Int(driver.joint)), b.get(Int(driver.joint)))
-  }
-
-  claim identical(sum_of_drivers(drivers, a), sum_of_drivers(drivers, b))
-
-  if drivers.size > 0 { only_drivers_matter(drivers[..drivers.size - 1], a, b) }
-}
-
 fn driven_value(drivers: [Driver], pose: [F64]) -> F64 {
   claim identical(result, sum_of_drivers(drivers, pose))
 
   var sum = 0.0
-  for done, driver in drivers {
-    invariant identical(sum, sum_of_drivers(drivers[..done], pose))
-
-    sum += driver.ratio.to_float() * pose[Int(driver.joint)]
-  }
+  for driver in drivers { sum += driver.ratio.to_float() * pose[Int(driver.joint)] }
 
   sum
 }

@@ -48,8 +48,6 @@ proof fn divides_exactly(number: Int, divisor: Int, found: big.Division, quotien
   require number == found.quotient.value() * divisor + found.remainder.value()
   require found.remainder.value().abs() < divisor.abs()
   claim found.quotient.value() == quotient
-
-  prove found.remainder.value() == (quotient - found.quotient.value()) * divisor
 }
 
 fn divide(number: Integer, divisor: Integer) -> big.Division {

@@ -43,7 +43,6 @@ pub fn Robot.new(take links: List<Link>, take joints: List<Joint>) -> Robot {
     fail GearCircle { joint: JointId(circle.nodes[0]) }
   }
 
-  prove every joint in 0..joints.size { order.has(u32(joint)) }
   proof pigeonhole(range_list(0, joints.size), joint => u32.wrap(joint), order)
   prove every at, joint in order {
     every driver in joints[Int(joint)].drivers {
@@ -63,10 +62,6 @@ fn gear_edges(joints: [Joint]) -> List<(Int, Int)> {
 
   var edges = List<(Int, Int)>()
   for at, joint in joints {
-    invariant every done in 0..at {
-      every driver in joints[done].drivers { edges.has((done, Int(driver.joint))) }
-    }
-
     edges.append(joint.drivers.map(driver => (at, Int(driver.joint))))
   }
 
@@ -142,7 +137,6 @@ fn Robot.chain(self, last: Size) -> List<Step> {
 
   var steps = @links[last].steps.reversed(), next = @links[last].parent
   while next is some(parent) {
-    invariant if next is some(id) { Int(id) < @links.size }
     invariant @steps_to(last)
       == (if next is some(id) { @steps_to(Int(id)) } else { [] }) + steps.reversed()
 
