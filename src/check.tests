@@ -141,3 +141,8 @@ test "a refusal says what's wrong" {
   expect "{Refusal.outside_joint("tip", "b")}"
     == "the formulas for `tip` use `b`, which can't move it"
 }
+
+test "an angle keeps its sign when its first term is too small for a double" {
+  joints = "turning a about x, turning b about x, turning c about z, move x 1, sliding d along x"
+  expect verdict(arm("{joints}, gear b = 1e-200 * a, gear c = 1e-200 * b - d")) < 1e-13
+}

@@ -216,7 +216,12 @@ fn Linear.add_joints_to(self, edit joints: Set<JointId>) {
   for term in @terms { joints.add(term.joint) }
 }
 
-pub fn Linear.is_zero(self) -> Bool { @terms.is_empty() and @constant.is_zero() }
+pub fn Linear.is_zero(self) -> Bool {
+  claim result == (@terms.is_empty() and @constant.value() == fractions.whole(0))
+
+  @terms.is_empty() and @constant.is_zero()
+}
+
 pub fn Linear.with_constant(self, take constant: Ratio) -> Linear { Linear { ..self, constant } }
 
 // Returns how fast the sum changes with this joint.

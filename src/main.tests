@@ -103,6 +103,11 @@ test "a failure prints no code, and has its own exit code" with scenarios {
   with_tool(() => {
     expect run_command("", input: "tool t on base\nmove x")
       == CommandResult { exit_code: 1, stderr: "jointgen: line 2: expected a number\n" }
+    expect run_command("", input: "link a on base") == CommandResult {
+      exit_code: 1,
+      stderr: "jointgen: there's no tool; add a line such as `tool tip on base`\n",
+    }
+
     expect run_command("x")
       == CommandResult { exit_code: 2, stderr: "jointgen: \"x\": no such file or folder\n" }
     expect run_command("planar.robot --name a-b") is CommandResult { exit_code: 2, stdout: "", .. }

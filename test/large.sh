@@ -25,3 +25,11 @@ test "$(wc -l < free.h)" -lt 100000
 } | "$PROGRAM" > geared.h
 test "$(grep -c '= sin(' geared.h)" = 2
 test "$(grep -c 'double per_' geared.h)" = 2
+
+# Each gear here makes the exact ratios two digits longer.
+awk 'BEGIN {
+  print "tool tip on base"
+  for (i = 0; i < 1000; i++) print "turning j" i " about z\nmove x 0.01"
+  for (i = 1; i < 1000; i++) print "gear j" i " = 0.68 * j" i - 1
+}' | "$PROGRAM" > train.h
+test "$(grep -c 'double per_' train.h)" = 1
