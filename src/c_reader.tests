@@ -106,3 +106,49 @@ test "two rates for one joint are refused" {
 
   expect false
 }
+
+type Operator = plus | minus | times
+
+type Shape =
+  | input(Bool)
+  | number(u8)
+  | wave(Bool, Box<Shape>)
+  | binary(Operator, Box<Shape>, Box<Shape>)
+
+fn line_of(edit code: Code, shape: Shape) -> Size {
+  match shape {
+    :input(is_second) => code.line_for(:input(JointId(if is_second { 1 } else { 0 })))
+    :number(eighths) => code.line_for(:number((F64(eighths) / 8.0).bits()))
+    :wave(is_sine, angle) => {
+      line = line_of(edit code, angle)
+      (sine, cosine) = code.sine_and_cosine_for(line)
+      if is_sine { sine } else { cosine }
+    }
+    :binary(operator, left, right) => {
+      a = line_of(edit code, left)
+      b = line_of(edit code, right)
+      code.line_for(match operator {
+        :plus => :sum(a, b)
+        :minus => :difference(a, b)
+        :times => :product(a, b)
+      })
+    }
+  }
+}
+
+// Robots seldom give some shapes, such as a sum that's used once, on the left of a product.
+test "an expression of any shape reads back" (a: Shape, b: Shape, c: Shape, is_negated: Bool) {
+  (outer, inner) = (each(Operator.all), each(Operator.all))
+  shape: Shape = if each(false, true) {
+    :binary(outer, Box.of(:binary(inner, Box.of(a), Box.of(b))), Box.of(c))
+  } else {
+    :binary(outer, Box.of(a), Box.of(:binary(inner, Box.of(b), Box.of(c))))
+  }
+
+  var code = Code()
+  x = Output { line: line_of(edit code, shape), is_negated }
+  zero = Output { line: line_of(edit code, :number(0)), is_negated: false }
+  tool = formulas.ToolFormulas { name: "tip", position: [x, zero, zero], rates: [] }
+  (robot, made_up) = (arm("sliding a along x, sliding b along y"), Formulas { code, tools: [tool] })
+  expect confirm(c_header.print(robot, made_up, "arm"), "arm", robot, made_up) succeeds
+}
