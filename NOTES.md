@@ -11,7 +11,8 @@
 ## Rules that must always hold
 1. The formulas put each tool where plain matrix multiplication puts it, and give each joint the
    effect that it really has, counting its gears.
-2. Code that disagrees with the matrices at a sample pose is never printed.
+2. Code that disagrees with the matrices at a sample pose is never printed. That's the C itself,
+   and not just the formulas behind it.
 3. Fixed right-angle turns produce exact zeros and ones, never 6e-17.
 4. Each distinct sine or cosine is computed once, before its first use.
 5. A joint outside a tool's chain never appears in that tool's formulas, unless it drives one inside.

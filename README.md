@@ -2,7 +2,8 @@
 
 Turns a description of a robot arm into simplified, straight-line C for each tool's position, and
 for each joint's effect on it (the Jacobian). Before it prints anything, it checks the formulas
-against plain matrix multiplication at sample poses.
+against plain matrix multiplication at sample poses, and reads its own C back to confirm that it's
+those formulas.
 
 Build it with `stet build`, which writes tmp/main, and then:
 
@@ -10,7 +11,7 @@ Build it with `stet build`, which writes tmp/main, and then:
 
 With no file, it reads standard input. `--name NAME` replaces `arm` in the C names, and
 `--samples N` checks N poses in place of 100. It exits with 1 for a mistake in the description, 2 for
-a wrong option or a failure to read or write, and 3 if the formulas fail the check.
+a wrong option or a failure to read or write, and 3 if the formulas or their C fail the check.
 
 ## Describing a robot
 
@@ -55,26 +56,46 @@ times that joint's speed.
 
 ## How sure it is
 
-**Proved**
-- The only thing written to standard output is the C for formulas that have passed the check below.
-  The check itself, and the wording of the C, are only tested.
-- A fixed angle is split exactly into right angles and a rest, which is zero for a multiple of 90
-  degrees. Those right angles turn the axes by exact zeros and ones, as the rotation formula says.
-  Reading the numbers, adding them up and applying this along a chain are only tested.
-- No two lines of the derived code do the same operation on the same operands, so no sine or cosine
-  of a line is taken twice. That equal or opposite angles get the same line is only tested.
+**Proved,** for runs that finish. The proofs take the claims of Stet's own libraries as given.
+- **Only checked code is printed.** Standard output gets nothing but one header, for the robot that
+  was read, after its formulas have passed the check and that same text has been read back.
+- **What passing means.** The formulas are for the robot's own tools. At every sample, each tool's
+  position and velocity are finite and match the matrices, to a billionth of how far and how fast it
+  could go. Choosing the samples, working out those two limits, evaluating the formulas and
+  multiplying the matrices are only tested.
+- **Chains and gears,** which the formulas and the matrices share. Every tool is listed, with exactly
+  the steps from the base to its end. Each geared joint is the sum of its drivers times their
+  ratios: exactly in the formulas, and in doubles in the samples.
+- **Right angles are exact.** However parallel turns add up, what's left to take a sine of is never
+  a fixed multiple of 90 degrees. If all of a chain's fixed turns are right angles, no fixed angle is
+  left at all. If it has no turning joint either, its position is the exact sum of its moves, each
+  along the axis that the rotation formula gives, and nothing is multiplied by a rotation. For other
+  chains, which axis each step ends up on is checked at the samples. Writing the exact numbers as
+  doubles is only tested.
+- **Each sine and cosine is derived once.** Angles with a joint in them that are equal or opposite,
+  give or take right angles, get the same sine and cosine, across all tools. No two lines do the same
+  operation on the same operands. That copying the needed lines out of the draft keeps them shared is
+  only tested.
+- **No outside joints.** A tool's formulas read no joint unless it's in the tool's chain, or drives
+  one that is by ratios that don't cancel. The tool has a rate for just those joints, leaving out
+  any that are geared.
+- **Exact arithmetic.** Fractions, and sums of joints, are added, negated and scaled exactly. Each has
+  one form (lowest terms, joints in order, no zero factor), so equal ones are always seen as equal.
 
 **Checked on every run**
-- At each sample pose, every tool's position and velocity match the matrices, to a billionth of how
-  far and how fast it could go.
-- No tool's formulas use a joint outside its chain, unless that joint drives one inside.
-- Each line of the derived code uses only earlier lines.
+- The formulas agree with the matrices at the samples, and use no outside joint, as above.
+- The C, parsed by C's rules, does exactly the formulas' operations in their order. It sets each
+  field once, defines each name once and before its use, and takes no sine or cosine twice. The
+  reader that checks this is only tested.
+- Each link's parent comes before it, and each derived line uses only earlier lines.
 
 **Only tested**
 - That the formulas are right at other poses, that zero terms are dropped and parallel turns
-  combined, and that mistakes in a description are refused.
-- The printed C. test/compiled.py compiles it for 150 random robots, and compares its results with
-  an independent reference.
+  combined, and that right formulas pass the checks.
+- That a description and its numbers are read as they're written, and that mistakes are refused with
+  their lines. The check can't see a misreading, so generated robots are written out and read again.
+- That a real compiler reads the C in the same way. test/compiled.py compiles it for 150 random
+  robots, and compares its results with an independent reference. It skips itself if there's no `cc`.
 
 The code grows with a chain's length times the number of joints that move it. A chain of 100 free
-joints gives 10,000 lines at once, and one of 1,000 gives a million, in 5 seconds and 540 MB.
+joints gives 10,000 lines at once, and one of 1,000 gives a million, in 3 seconds and 550 MB.
