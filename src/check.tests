@@ -39,6 +39,22 @@ test "a rate that's missing or has the wrong sign is refused" {
   expect verify(arm(polar), wrong, 20) fails :disagrees("tip", :velocity, _, _)
 }
 
+// Each joint bends as much more than the last as that one did.
+fn curling_snake(joint_count: Int) -> Robot {
+  var steps = ""
+  for at in 0..joint_count { steps.add("turning j{at} about z, move x 0.01,") }
+  for at in 2..joint_count { steps.add("gear j{at} = 2 * j{at - 1} - j{at - 2},") }
+  arm(steps)
+}
+
+test "missing rates are refused behind a long train of gears that subtract" {
+  robot = curling_snake(40)
+  var wrong = formulas.derive(robot)
+  expect verify(robot, wrong, 20) succeeds
+  wrong.tools[0].rates.clear()
+  expect verify(robot, wrong, 20) fails :disagrees("tip", :velocity, _, _)
+}
+
 test "numbers that overflow are refused" {
   steps = each(
     "move x 1e308, move x 1e308",
