@@ -127,7 +127,7 @@ test "formulas for tools that are missing, extra or misnamed are refused" {
   expect verify(robot, wrong, 20) fails :wrong_tools
 }
 
-// The claims take the samples and the extents as they come, so these two tests say what they are.
+// The claims take the samples and the extents as they come, so these tests say what they are.
 test "samples move every joint over its whole range, each in its own way" {
   robot = arm(polar)
   var rng = random.new(seed), samples = List<List<F64>>()
@@ -150,6 +150,42 @@ test "a tool's extent is what its own chain could add up to" {
   [limits] = extents_of(robot, robot.tools()) else panic("there's one tool")
   expect limits.reach.is_near(4.0 + 2.0 * pi, 1e-12)
   expect limits.top_speed.is_near(2.0 * pi + pi * (4.0 + 2.0 * pi), 1e-12)
+}
+
+// The furthest that the matrices' gears take a joint, with each input within pi of zero.
+fn furthest_value(robot: Robot, joint: Size) -> F64 {
+  var total = 0.0
+  for input in 0..robot.joints.size {
+    var pose = List.filled(robot.joints.size, 0.0)
+    pose[input] = 1.0
+    total += pi * matrices.apply_gears(robot, pose)[joint].abs()
+  }
+
+  total
+}
+
+// Doubles hold these ratios exactly, so `furthest_value` is zero just where they cancel.
+type Halves = Int where -6 <= it <= 6
+type Few<T> = List<T> where it.size <= 12
+
+test "a joint that moves is never allowed for as going further than it can" (
+  gears: Few<Few<(u8, Halves)>>,
+) {
+  var steps = "sliding j0 along x"
+  for last, drivers in gears {
+    steps.add(", sliding j{last + 1} along x")
+    if not drivers.is_empty() { steps.add(", gear j{last + 1} =") }
+    for (driver, halves) in drivers {
+      sign = if halves < 0 { "-" } else { "+" }
+      steps.add(" {sign} {halves.abs()}/2 * j{Int(driver) % (last + 1)}")
+    }
+  }
+
+  robot = arm(steps)
+  for joint, bound in joint_bounds(robot) {
+    furthest = furthest_value(robot, joint)
+    expect furthest == 0.0 or bound.is_near(furthest, 1e-12 * furthest)
+  }
 }
 
 test "a refusal says what's wrong" {
