@@ -254,8 +254,8 @@ fn compare(tool: Tool, quantity: Quantity, found: Point, expected: Point, scale:
   worst
 }
 
-// How far and how fast a tool could go in a sample, if nothing canceled. Rounding errors grow with
-// these, even where the true answer is zero.
+// How far and how fast a tool could go in a sample, if none of its steps canceled. Rounding errors
+// grow with these, even where the true answer is zero.
 data Extent { reach: F64, top_speed: F64 }
 
 fn extents_of(robot: Robot, tools: [Tool]) -> List<Extent> {
@@ -278,14 +278,18 @@ fn extent(tool: Tool, joint_bounds: [F64]) -> Extent {
   Extent { reach, top_speed: sliding + turning * reach }
 }
 
-// The most that each joint's value or speed could be in a sample.
+// The most that each joint's value or speed could be in a sample. It comes from the exact sums,
+// since adding up the ratios' sizes would overshoot by more with every gear that subtracts.
 fn joint_bounds(robot: Robot) -> List<F64> {
-  var bounds = List.filled(robot.joints.size, pi)
+  values = linear.of_joints(robot)
+  var bounds = values.map(value => pi * value.terms.sum(term => term.factor.to_float().abs()))
+
+  // A joint whose ratios all cancel stays still, but in the samples it has their rounding errors.
   for id in robot.drive_order {
-    joint = robot.joints[id]
-    if not joint.is_geared() { continue }
+    if not values[Int(id)].is_zero() { continue }
+    drivers = robot.joints[id].drivers
     bounds[Int(id)] =
-      joint.drivers.sum(driver => driver.ratio.to_float().abs() * bounds[Int(driver.joint)])
+      drivers.sum(driver => driver.ratio.to_float().abs() * bounds[Int(driver.joint)])
   }
 
   bounds

@@ -21,6 +21,11 @@ test "the unit of length doesn't matter, and nor do gears that only cancel exact
     < 1e-13
 }
 
+test "a joint that follows one whose ratios cancel is allowed the same rounding" {
+  steps = "sliding c along x, link motor on base, turning a about z, turning b about z"
+  expect verdict(arm("{steps}, gear b = 0.1 * a + 0.2 * a - 0.3 * a, gear c = 100 * b")) < 1e-13
+}
+
 test "formulas for an arm that's a millionth different are refused" {
   other = arm(each(polar.replace("3", "3.000001"), "turn x 0.00006, {polar}"))
   expect verify(arm(polar), formulas.derive(other), 20) fails :disagrees("tip", :position, _, _)
