@@ -39,6 +39,10 @@ test "a comment doesn't swallow the steps after a lone CR" {
   expect refusal("tool t on base  # the tip\r\r\nmove x 1  # the end\r") == "accepted"
 }
 
+test "nor after the line separator that some editors type" {
+  expect refusal("tool t on base  # the tip\u{2028}move x 1").starts_with("1: ")
+}
+
 const bad_lines: List<(Text, Text)> = [
   ("slide x 1", "expected link, tool, move, turn, sliding, turning or gear"),
   ("link t on base", "`t` is already a link"),
