@@ -1,3 +1,4 @@
+import unicode
 import ./examples { random_description }
 
 fn refusal(text: Str) -> Text {
@@ -41,6 +42,21 @@ test "a comment doesn't swallow the steps after a lone CR" {
 
 test "nor after the line separator that some editors type" {
   expect refusal("tool t on base  # the tip\u{2028}move x 1").starts_with("1: ")
+}
+
+// Unicode's whitespace is the tab, the spaces, and those that end a line.
+test "a step is comment only if nothing that ends a line comes between it and the #" {
+  for number in 0..0x10000 {
+    between = Char.of(u32(number)) else continue
+    ends_line =
+      between.is_space() and between != '\t' and unicode.category(between) != :space_separator
+    robot = parse("tool t on base  # the tip{between}move x 1") catch mistake {
+      expect ends_line and mistake.line == 1
+      continue
+    }
+
+    expect (between, robot.links[0].steps.size) == (between, if ends_line { 1 } else { 0 })
+  }
 }
 
 const bad_lines: List<(Text, Text)> = [
