@@ -35,5 +35,6 @@
 - Sample poses and speeds are the same on every run, with each input within pi of zero. An angle or
   a gear ratio so large that doubles lose the answer fails the check.
 - A robot with no joints gets a function that takes only `out`.
-- Lines end with LF or CR LF. A lone CR in the middle of a comment is a mistake.
+- Lines end with LF or CR LF. Any other line break in the middle of a comment is a mistake: a lone CR,
+  a vertical tab, a form feed, U+0085, U+2028 or U+2029.
 - Only the first mistake is reported. The check's summary goes to standard error.

@@ -33,10 +33,9 @@ data Gear { line: Int, drivers: List<(Text, Ratio)> }
 pub fn parse(text: Str) -> Robot {
   var reader = Reader {}
   for index, line in text.trim_prefix("\u{feff}").lines() {
-    // An editor may show a CR as a line break, and a comment would then hide the steps after it.
     (statement, comment) = line.cut('#')
-    if comment is some(rest) and rest.trim_end().has('\r') {
-      fail Mistake { line: index + 1, message: "a line has to end with LF, and not just CR" }
+    if comment is some(rest) and hidden_break(rest) is some(name) {
+      fail Mistake { line: index + 1, message: "a line has to end with LF, and not just {name}" }
     }
 
     var input = scan.new(statement)
@@ -53,6 +52,28 @@ pub fn parse(text: Str) -> Robot {
   }
 
   robot
+}
+
+// An editor may show these as line breaks, and a comment would then hide the steps after one.
+table break_name(character: Char) -> Str? {
+  '\r'       => "CR"
+  '\u{b}'    => "a vertical tab"
+  '\u{c}'    => "a form feed"
+  '\u{85}'   => "U+0085"
+  '\u{2028}' => "U+2028"
+  '\u{2029}' => "U+2029"
+  else       => none
+}
+
+// Names a line break in a comment, if there's text after it.
+fn hidden_break(comment: Str) -> Text? {
+  var found: Str? = none
+  for character in comment.chars {
+    if found is some(name) and not character.is_space() { return name }
+    found = found else break_name(character)
+  }
+
+  none
 }
 
 pub fn is_name(word: Str) -> Bool {

@@ -41,7 +41,10 @@ test "a comment doesn't swallow the steps after a lone CR" {
 }
 
 test "nor after the line separator that some editors type" {
-  expect refusal("tool t on base  # the tip\u{2028}move x 1").starts_with("1: ")
+  expect refusal("tool t on base  # the tip\u{2028}move x 1")
+    == "1: a line has to end with LF, and not just U+2028"
+  expect refusal("tool t on base  #\u{2028}  move x 1").starts_with("1: ")
+  expect refusal("tool t on base  # the tip\u{2028}\nmove x 1") == "accepted"
 }
 
 // Unicode's whitespace is the tab, the spaces, and those that end a line.
