@@ -1,3 +1,4 @@
+import ./description
 import ./examples { arm }
 
 fn printed(steps: Str) -> Text {
@@ -36,4 +37,24 @@ test "a geared joint is neither an input nor a rate" {
   expect text.contains("position[0] = 0.002 * in->q_screw;")
   expect text.contains("per_screw[0] = 0.002;")
   expect not text.contains("nut")
+}
+
+fn words_in(header: Str) -> List<Str> { header.split_in(ascii_set(" \n()[];,.*->")).list() }
+
+fn guard_of(header: Str) -> Str {
+  words = words_in(header)
+  words[(words.find("#define") else panic("a header has a guard")) + 1]
+}
+
+// The guard is an empty macro, so C would erase it anywhere but in the #ifndef and the #define.
+fn guard_count(header: Str) -> Int { words_in(header).count(word => word == guard_of(header)) }
+
+// Prints a robot whose joint and tool are both called `part`.
+fn printed_with_names(name: Str, part: Str) -> Text {
+  robot = description.parse("tool {part} on base\nturning {part} about z\nmove x 1")
+  print(robot, formulas.derive(robot), name)
+}
+
+test "a joint's field isn't erased by the include guard" {
+  expect guard_count(printed_with_names("q", "kinematics_h")) == 2
 }
