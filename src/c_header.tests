@@ -58,3 +58,20 @@ fn printed_with_names(name: Str, part: Str) -> Text {
 test "a joint's field isn't erased by the include guard" {
   expect guard_count(printed_with_names("q", "kinematics_h")) == 2
 }
+
+// Each name in the C has a fixed piece and a chosen one, so this tries each name's start as --name,
+// and each of the guard's ends as a joint's and a tool's name.
+test "no choice of names makes the include guard a word of the code" {
+  for word in Set.of(words_in(printed_with_names("arm", "a"))) {
+    name = word.cut('_').0
+    if not description.is_name(name) { continue }
+    var end: Text? = guard_of(printed_with_names(name, "a"))
+    while end is some(part) {
+      if description.is_name(part) {
+        expect (name, part, guard_count(printed_with_names(name, part))) == (name, part, 2)
+      }
+
+      end = part.cut('_').1
+    }
+  }
+}
