@@ -34,6 +34,8 @@
   numbers. Terms that only cancel through several such turns may leave a residue near 1e-16.
 - Sample poses and speeds are the same on every run, with each input within pi of zero. An angle or
   a gear ratio so large that doubles lose the answer fails the check.
+- The include guard is `JOINTGEN_NAME_H`. Two robots in one C file each need their own `--name`, or
+  the compiler skips the second header.
 - A robot with no joints gets a function that takes only `out`.
 - Lines end with LF or CR LF. Any other line break in the middle of a comment is a mistake: a lone CR,
   a vertical tab, a form feed, U+0085, U+2028 or U+2029.

@@ -1,7 +1,8 @@
 // Prints formulas as a C header. The C does the same operations in the same order as
 // `Code.evaluate`, so even the parentheses that only affect rounding are kept.
 //
-// Every name from the description gets a prefix, since it might be a keyword or a macro in C.
+// Every name from the description gets a prefix, since it might be a keyword or a macro in C. The
+// include guard starts with none of those prefixes, and ends unlike the structs and the function.
 import ./code { Operation }
 import ./formulas { Formulas, Output, Rate }
 import ./robot { Robot }
@@ -26,8 +27,8 @@ pub fn print(robot: Robot, formulas: Formulas, name: Str) -> Text {
   parameters = if robot.joints.is_empty() { "" } else { "const struct {name}_joints *in, " }
   """
     // Generated by jointgen. Change the robot's description, and not this file.
-    #ifndef {name}_kinematics_h
-    #define {name}_kinematics_h
+    #ifndef JOINTGEN_{name}_H
+    #define JOINTGEN_{name}_H
 
     #include <math.h>
 

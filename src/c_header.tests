@@ -39,7 +39,10 @@ test "a geared joint is neither an input nor a rate" {
   expect not text.contains("nut")
 }
 
-fn words_in(header: Str) -> List<Str> { header.split_in(ascii_set(" \n()[];,.*->")).list() }
+// Leaves out the comments, as C does.
+fn words_in(header: Str) -> List<Str> {
+  header.lines().flat_map(line => line.cut_text("//").0.split_in(ascii_set(" ()[];,.*->")).list())
+}
 
 fn guard_of(header: Str) -> Str {
   words = words_in(header)

@@ -36,7 +36,7 @@ pub fn confirm(header: Str, name: Str, robot: Robot, formulas: Formulas) {
 }
 
 fn Reader.read_header(edit self, name: Str, robot: Robot, formulas: Formulas) {
-  @input.expect_token("#ifndef {name}_kinematics_h\n#define {name}_kinematics_h\n")
+  @input.expect_token("#ifndef JOINTGEN_{name}_H\n#define JOINTGEN_{name}_H\n")
   @input.expect_token("#include <math.h>\n")
   if not robot.joints.is_empty() { @read_joints_struct(name, robot) }
   @read_tools_struct(name, robot, formulas)

@@ -13,8 +13,8 @@ const planar = """
 
 const planar_header = """
   // Generated by jointgen. Change the robot's description, and not this file.
-  #ifndef arm_kinematics_h
-  #define arm_kinematics_h
+  #ifndef JOINTGEN_arm_H
+  #define JOINTGEN_arm_H
 
   #include <math.h>
 
