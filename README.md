@@ -61,8 +61,10 @@ times that joint's speed.
   was read, after its formulas have passed the check and that same text has been read back.
 - **What passing means.** The formulas are for the robot's own tools. At every sample, each tool's
   position and velocity are finite and match the matrices, to a billionth of how far and how fast it
-  could go. Choosing the samples, working out those two limits, evaluating the formulas and
-  multiplying the matrices are only tested.
+  could go if none of its steps canceled. A smaller error passes, so the check says little about an
+  input that hardly moves the tool within pi of zero, such as one in fine encoder counts. Choosing
+  the samples, working out those two limits, evaluating the formulas and multiplying the matrices
+  are only tested.
 - **Chains and gears,** which the formulas and the matrices share. Every tool is listed, with exactly
   the steps from the base to its end. Each geared joint is the sum of its drivers times their
   ratios: exactly in the formulas, and in doubles in the samples.
@@ -94,8 +96,9 @@ times that joint's speed.
   combined, and that right formulas pass the checks.
 - That a description and its numbers are read as they're written, and that mistakes are refused with
   their lines. The check can't see a misreading, so generated robots are written out and read again.
-- That a real compiler reads the C in the same way. test/compiled.py compiles it for 150 random
-  robots, and compares its results with an independent reference. It skips itself if there's no `cc`.
+- That no name clashes with the include guard, and that a real compiler reads the C in the same way.
+  test/compiled.py compiles it for 150 random robots, and compares its results with an independent
+  reference. It skips itself if there's no `cc`.
 
 The code grows with a chain's length times the number of joints that move it. A chain of 100 free
 joints gives 10,000 lines at once, and one of 1,000 gives a million, in 3 seconds and 550 MB.
