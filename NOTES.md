@@ -9,7 +9,7 @@
   effect is counted in the rates of the joints that drive it.
 - **Should the samples cover each joint's real range?** A description gives no ranges, so each input
   stays within pi of zero. An input in fine encoder counts then hardly moves. With
-  `gear a = 7.5e-9 * counts` beside a free joint, formulas whose ratio is 5% off would pass the check.
+  `gear a = 7.5e-9 * counts` beside free joints, formulas whose ratio is 5% off can pass the check.
   The alternative is a line that gives a joint's range.
 - **Must terms that cancel across different angles be dropped?** They may stay, and leave a residue
   near 1e-16 of the arm's size. Five moves of 1, with `turn z 72` before each, give y = 1.1e-16. A
