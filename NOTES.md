@@ -1,24 +1,7 @@
 # Notes
 
 ## Open questions about the spec
-- **Which language is printed?** The spec doesn't say. It's C, since that's what bench controllers
-  usually run.
-- **Is a tool's position only where it is, or also which way it points?** Only where it is. To
-  follow a direction, add a second tool one unit along it.
-- **What's the effect of a geared joint?** It can't move alone, so it has no rate of its own. Its
-  effect is counted in the rates of the joints that drive it.
-- **Should the samples cover each joint's real range?** A description gives no ranges, so each input
-  stays within pi of zero. An input in fine encoder counts then hardly moves. With
-  `gear a = 7.5e-9 * counts` beside free joints, formulas whose ratio is 5% off can pass the check.
-  The alternative is a line that gives a joint's range.
-- **Must terms that cancel across different angles be dropped?** They may stay, and leave a residue
-  near 1e-16 of the arm's size. Five moves of 1, with `turn z 72` before each, give y = 1.1e-16. A
-  linkage geared to go out at angles a and 2a, and back at -a and -2a, has such a rate for a roll about
-  its own axis. The alternative is exact algebra on sines, which is a new simplifier.
-- **Should right formulas be refused when the matrices lose their digits?** They are, with exit code
-  3. That starts at an angle's gear ratio of about 3 million, or at 100 joints in a row that are each
-  geared as in `d = 3 * c - 3 * b + a`. Gearing each of those straight to the inputs avoids it. The
-  alternative is a check in more than double precision.
+None.
 
 ## Rules that must always hold
 1. The formulas put each tool where plain matrix multiplication puts it, and give each joint the
@@ -29,8 +12,29 @@
 4. Each distinct sine or cosine is computed once, before its first use.
 5. A joint outside a tool's chain never appears in that tool's formulas, unless it drives one inside.
 6. A mistake in my description is refused with its line, and never guessed at.
+7. A tool's axes are where plain matrix multiplication puts them, and each spin is how that joint
+   really turns them, counting its gears. Rules 2 to 5 hold for axes and spins too.
+8. A description that doesn't ask for orientation gives exactly the code that it gave before there
+   was a way to ask.
+9. Without gears, a tool's orientation adds at most 20 multiplications, additions and subtractions
+   for each turning joint in its chain, and 20 for each fixed turn there that isn't a multiple of 90
+   degrees. A change of sign isn't counted.
 
 ## Other rules that a user would notice
+- The printed language is C.
+- A tool gets axes and spins only if its own line ends in `with orientation`. On a `link` line that's
+  a mistake, as is `with` followed by nothing or by anything else. Both words are legal names.
+- A tool with orientation has a spin for each of its rates, in the same order, even where it's zero.
+  The header's two lines of comment on axes and spins appear only if some tool has them.
+- A geared joint has no rate or spin of its own. Its effect is counted in those of its drivers.
+- A description gives no joint ranges, so an input in fine encoder counts hardly moves in the
+  samples. With `gear a = 7.5e-9 * counts` beside free joints, positions and rates whose ratio is 5%
+  off can pass the check.
+- Terms that cancel only across different angles may stay, in axes and spins too, and leave a residue
+  near 1e-16 of their size. Five moves of 1, with `turn z 72` before each, give y = 1.1e-16.
+- Right formulas may be refused, with exit code 3, where the matrices lose their digits. That starts
+  at a huge fixed angle, at an angle's gear ratio of about 3 million, or at 100 joints in a row that
+  are each geared as in `d = 3 * c - 3 * b + a`. Gearing those straight to the inputs avoids it.
 - All tools share one function, so a sine that two of them need is computed once.
 - A joint in a tool's chain that can't move it, such as a roll about the tool's own axis, still has
   a rate, so the structs keep their fields when a length changes. It's exactly zero, unless it only
@@ -45,8 +49,7 @@
 - Turns are combined when only offsets, right angles and turns that cancel lie between them.
 - A fixed turn that isn't a right angle becomes part of a parallel joint's angle, or else two rounded
   numbers.
-- Sample poses and speeds are the same on every run, with each input within pi of zero. An angle or
-  a gear ratio so large that doubles lose the answer fails the check.
+- Sample poses and speeds are the same on every run, with each input within pi of zero.
 - The include guard is `JOINTGEN_NAME_H`. Two robots in one C file each need their own `--name`, or
   the compiler skips the second header.
 - A robot with no joints gets a function that takes only `out`.
