@@ -1,5 +1,6 @@
+import crc
 import ./description
-import ./examples { arm }
+import ./examples { arm, random_description }
 
 fn printed(steps: Str) -> Text {
   robot = arm(steps)
@@ -37,6 +38,17 @@ test "a geared joint is neither an input nor a rate" {
   expect text.contains("position[0] = 0.002 * in->q_screw;")
   expect text.contains("per_screw[0] = 0.002;")
   expect not text.contains("nut")
+}
+
+// The checksum was taken before a tool could ask for its orientation.
+test "descriptions that don't ask for orientation give the code that they always gave" {
+  var checksum: u32 = 0
+  for seed in 0..500 {
+    robot = description.parse(random_description(u32(seed)))
+    checksum = crc.crc32(checksum, print(robot, formulas.derive(robot), "arm"))
+  }
+
+  expect checksum == 1_383_575_865
 }
 
 // Leaves out the comments, as C does.
