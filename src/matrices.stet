@@ -67,15 +67,47 @@ pub fn velocity(by_joint: [Point], speeds: [F64]) -> Point {
   total
 }
 
-pub fn position(chain: [Step], pose: [F64]) -> Point {
-  var product = identity
-  for step in chain { product = multiply(product, step_matrix(step, pose)) }
-  translation(product)
+pub fn position(chain: [Step], pose: [F64]) -> Point { translation(transformation(chain, pose)) }
+
+// Returns the x, y and z axes of the frame that the chain's last step leaves.
+pub fn end_axes(chain: [Step], pose: [F64]) -> [Point; 3] {
+  end = transformation(chain, pose)
+  [column_of(end, 0), column_of(end, 1), column_of(end, 2)]
 }
 
-// Returns how fast the chain's end moves for each joint in the pose, if that joint moves alone. By
-// the product rule, that's the same product with the joint's matrix replaced by its derivative.
+// Returns how fast the chain's end moves for each joint in the pose, if that joint moves alone.
 pub fn rates(chain: [Step], pose: [F64]) -> List<Point> {
+  map_derivatives(chain, pose, derivative => translation(derivative))
+}
+
+// Returns the angular velocity of the chain's end for each joint in the pose, if that joint moves
+// alone.
+pub fn spins(chain: [Step], pose: [F64]) -> List<Point> {
+  end = transformation(chain, pose)
+  map_derivatives(chain, pose, derivative => angular_velocity(end, derivative))
+}
+
+// R' times the transpose of R is the matrix that takes a cross product with the angular velocity.
+fn angular_velocity(end: Matrix, derivative: Matrix) -> Point {
+  var cross = [[0.0; 3]; 3]
+  for row in 0..3 {
+    for column in 0..3 {
+      for k in 0..3 { cross[row][column] += derivative[row][k] * end[column][k] }
+    }
+  }
+
+  [cross[2][1], cross[0][2], cross[1][0]]
+}
+
+fn transformation(chain: [Step], pose: [F64]) -> Matrix {
+  var product = identity
+  for step in chain { product = multiply(product, step_matrix(step, pose)) }
+  product
+}
+
+// Returns a part of the transformation's derivative for each joint in the pose. By the product
+// rule, that derivative is the same product with the joint's matrix replaced by its own derivative.
+fn map_derivatives(chain: [Step], pose: [F64], part: fn(Matrix) -> Point) -> List<Point> {
   matrices = chain.map(step => step_matrix(step, pose))
   var before: List<Matrix> = [identity]
   for at, matrix in matrices { before.push(multiply(before[at], matrix)) }
@@ -83,8 +115,7 @@ pub fn rates(chain: [Step], pose: [F64]) -> List<Point> {
   var by_joint = List.filled(pose.size, [0.0; 3]), after = identity
   for at, step in reverse chain {
     if step.amount is :joint(id) {
-      by_joint[Int(id)] =
-        translation(multiply(multiply(before[at], step_derivative(step, pose)), after))
+      by_joint[Int(id)] = part(multiply(multiply(before[at], step_derivative(step, pose)), after))
     }
 
     after = multiply(matrices[at], after)
@@ -159,4 +190,5 @@ fn multiply(left: Matrix, right: Matrix) -> Matrix {
   product
 }
 
-fn translation(matrix: Matrix) -> Point { [matrix[0][3], matrix[1][3], matrix[2][3]] }
+fn translation(matrix: Matrix) -> Point { column_of(matrix, 3) }
+fn column_of(matrix: Matrix, at: Size) -> Point { [matrix[0][at], matrix[1][at], matrix[2][at]] }
