@@ -105,7 +105,13 @@ fn Reader.read_link(edit self, edit input: Scanner, is_tool: Bool) {
     fail input.error("there's no link named `{parent_name}` above this line")
   }
 
-  @links.push(Link { name, parent, is_tool })
+  wants_orientation = input.eat_keyword("with", name_bytes)
+  if wants_orientation {
+    read_keyword(edit input, "orientation")
+    if not is_tool { fail input.error("only a tool can be `with orientation`") }
+  }
+
+  @links.push(Link { name, parent, is_tool, wants_orientation })
   @link_ids[name] = LinkId(@links.size - 1)
 }
 

@@ -30,6 +30,28 @@ test "a tool's chain has its ancestors' steps in order, and no others" {
   expect tools[0].chain[2].amount is :joint(id) and Int(id) == 1
 }
 
+test "a tool asks for orientation for itself, and not for the tools on it" {
+  robot = parse("""
+    tool jaw on base with orientation  # a comment
+    tool lamp on jaw  # with orientation
+    """)
+  expect robot.tools().map(tool => tool.wants_orientation) == [true, false]
+}
+
+test "`with` and `orientation` are names like any other" {
+  robot = parse("""
+    tool with on base
+      turning with about z
+      sliding orientation along z
+    tool orientation on with with orientation
+    tool tip on orientation
+    gear with = orientation
+    """)
+  expect robot.tools().map(tool => tool.wants_orientation) == [false, true, false]
+  expect refusal("tool with on base\ntool tip on with orientation")
+    == "2: expected the end of the line"
+}
+
 test "a file from Windows is read" {
   expect parse("\u{feff}tool t on base\r\n\tmove x 1\r\n") == parse("tool t on base\nmove x 1")
 }
@@ -69,6 +91,13 @@ const bad_lines: List<(Text, Text)> = [
   ("link u on u", "there's no link named `u` above this line"),
   ("link u base", "expected `on`"),
   ("link 2nd on t", "expected a name, which starts with a letter"),
+  ("link u on t with orientation", "only a tool can be `with orientation`"),
+  ("tool u on t with", "expected `orientation`"),
+  ("tool u on t with  # orientation", "expected `orientation`"),
+  ("tool u on t with orientations", "expected `orientation`"),
+  ("tool u on t withorientation", "expected the end of the line"),
+  ("tool u on t with orientation with orientation", "expected the end of the line"),
+  ("move x 1 with orientation", "expected the end of the line"),
   ("sliding q along x", "`q` is already a joint"),
   ("sliding r about x", "expected `along`"),
   ("turning r about w", "expected x, y, z, -x, -y or -z"),
@@ -127,7 +156,7 @@ data PlannedStep {
   drivers: Few<(u8, Number)>,
 }
 
-data PlannedLink { parent: u8?, is_tool: Bool, steps: Few<PlannedStep> }
+data PlannedLink { parent: u8?, is_tool: Bool, asks: Bool, steps: Few<PlannedStep> }
 
 fn Number.value(self) -> Ratio {
   ratio.whole(@hundredths).divided_by(ratio.whole(100 * @divisor)) else panic("it's at least 100")
@@ -153,8 +182,10 @@ fn Plan.add_link(edit self, planned: PlannedLink) {
   at = @links.size
   parent = if at == 0 { none } else { planned.parent.map(number => LinkId(Int(number) % at)) }
   parent_name = parent.map(id => "l{Int(id)}") else "base"
-  @lines.push("{if planned.is_tool { "tool" } else { "link" }} l{at} on {parent_name}")
-  var link = Link { name: "l{at}", parent, is_tool: planned.is_tool }
+  wants_orientation = planned.is_tool and planned.asks
+  ending = if wants_orientation { " with orientation" } else { "" }
+  @lines.push("{if planned.is_tool { "tool" } else { "link" }} l{at} on {parent_name}{ending}")
+  var link = Link { name: "l{at}", parent, is_tool: planned.is_tool, wants_orientation }
   for step in planned.steps { link.steps.push(@add_step(step)) }
   @links.push(link)
 }

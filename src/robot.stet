@@ -69,7 +69,13 @@ fn gear_edges(joints: [Joint]) -> List<(Int, Int)> {
 }
 
 // A link's steps lead from its parent's end to its own. A link with no parent is on the base.
-pub data Link { name: Text, parent: LinkId?, is_tool: Bool, steps: List<Step> = [] }
+pub data Link {
+  name: Text,
+  parent: LinkId?,
+  is_tool: Bool,
+  wants_orientation: Bool = false,
+  steps: List<Step> = [],
+}
 
 // Returns true if the link is on the base, or on one of the first `count` links.
 fn Link.is_on_one_of(self, count: Int) -> Bool { @parent.map(id => Int(id) < count) else true }
@@ -94,7 +100,7 @@ pub type Motion = turn | slide
 pub type Amount = fixed(Ratio) | joint(JointId)
 
 // A tool's chain has every step from the base to the tool.
-pub data Tool { name: Text, chain: List<Step> }
+pub data Tool { name: Text, chain: List<Step>, wants_orientation: Bool }
 
 // The steps from the base to a link's end: those to its parent's end, and then its own.
 pub spec fn Robot.steps_to(self, at: Int) -> [Step] {
@@ -113,7 +119,9 @@ pub spec fn Robot.tool_links(self) -> [Int] {
 pub fn Robot.tools(self) -> List<Tool> {
   claim result.size == @tool_links().size
   claim every at, link in @tool_links() {
-    result[at].name == @links[link].name and result[at].chain == @steps_to(link)
+    result[at].name == @links[link].name
+      and result[at].chain == @steps_to(link)
+      and result[at].wants_orientation == @links[link].wants_orientation
   }
 
   var tools = List<Tool>()
@@ -122,10 +130,18 @@ pub fn Robot.tools(self) -> List<Tool> {
 
     invariant tools.size == done.size
     invariant every i, earlier in done {
-      tools[i].name == @links[earlier].name and tools[i].chain == @steps_to(earlier)
+      tools[i].name == @links[earlier].name
+        and tools[i].chain == @steps_to(earlier)
+        and tools[i].wants_orientation == @links[earlier].wants_orientation
     }
 
-    if link.is_tool { tools.push(Tool { name: link.name, chain: @chain(at) }) }
+    if link.is_tool {
+      tools.push(Tool {
+        name: link.name,
+        chain: @chain(at),
+        wants_orientation: link.wants_orientation,
+      })
+    }
   }
 
   tools
