@@ -119,6 +119,8 @@ fn of_terms(edit code: Code, sum: Linear) -> Value {
 // A turn, as the cosine and sine of its angle.
 pub data Rotation { cosine: Value, sine: Value }
 
+pub fn Rotation.reversed(self) -> Rotation { Rotation { ..self, sine: @sine.negated() } }
+
 pub spec fn Rotation.avoids(self, code: Code, joint: JointId) -> Bool {
   @cosine.avoids(code, joint) and @sine.avoids(code, joint)
 }

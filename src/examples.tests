@@ -9,6 +9,11 @@ pub fn arm(steps: Str) -> Robot {
   description.parse("tool tip on base\n{steps.replace(",", "\n")}")
 }
 
+// The same, but the tool asks for its orientation.
+pub fn oriented_arm(steps: Str) -> Robot {
+  description.parse("tool tip on base with orientation\n{steps.replace(",", "\n")}")
+}
+
 pub fn is_near(a: Point, b: Point, tolerance: F64 = 1e-12) -> Bool {
   [0, 1, 2].all(axis => (a[axis] - b[axis]).abs() <= tolerance)
 }
@@ -46,6 +51,26 @@ pub fn random_description(seed: u32, only_right_angles: Bool = false) -> Text {
   }
 
   if only_right_angles { text } else { text + random_gears(edit rng, joint_count) }
+}
+
+// Makes each of a description's tools ask for its orientation, if `asks` says so for its name.
+pub fn with_orientation(text: Str, asks: fn(Str) -> Bool) -> Text {
+  lines = text.lines().map(line => {
+    if line.words().list() is ["tool", name, ..] and asks(name) {
+      "{line} with orientation"
+    } else {
+      "{line}"
+    }
+  })
+
+  lines.join("\n")
+}
+
+// Most of this robot's tools ask for their orientation, unless `may_orient` is false.
+pub fn random_robot(seed: u32, may_orient: Bool, only_right_angles: Bool = false) -> Robot {
+  var rng = random.stream(seed, 2)
+  text = random_description(seed, only_right_angles)
+  description.parse(with_orientation(text, _ => may_orient and rng.chance(0.8)))
 }
 
 // A driver may be on any link, before or after the joint that it drives.

@@ -2,21 +2,30 @@
 //
 // It works from the tool back to the base, turning a vector at each frame. That takes four products
 // for a turn, where a matrix takes twelve, and it never builds a sin² + cos² that would then have
-// to be recognized as 1.
+// to be recognized as 1. Only a tool's orientation, which is a whole matrix, goes the other way.
 import ./algebra { Rotation, Rotations, Value }
-import ./axes { Axis, by_axis }
+import ./axes { Axis, Direction, by_axis }
 import ./code { Code }
 import ./fractions
-import ./frames { Frame }
+import ./frames { Frame, Simplified }
 import ./linear { Linear }
 import ./robot { JointId, Robot, Tool }
 
 // `code` has no line that the tools don't need.
 pub data Formulas { code: Code, tools: List<ToolFormulas> }
-pub data ToolFormulas { name: Text, position: [Output; 3], rates: List<Rate> }
 
-// How fast the position changes with one joint. A tool has one for each joint that isn't geared,
-// and is in its chain or drives one that is.
+pub data ToolFormulas {
+  name: Text,
+  position: [Output; 3],
+  rates: List<Rate>,
+  orientation: OrientationFormulas? = none,
+}
+
+// The tool's own x, y and z axes, and its angular velocity for each joint that it has a rate for.
+pub data OrientationFormulas { own_axes: [[Output; 3]; 3], spins: List<Rate> }
+
+// How fast the position changes, or the tool turns, with one joint. A tool has one for each joint
+// that isn't geared, and is in its chain or drives one that is.
 pub data Rate { joint: JointId, vector: [Output; 3] }
 
 pub data Output { line: Size, is_negated: Bool }
@@ -110,8 +119,17 @@ pub fn ToolFormulas.lines(self) -> List<Size> {
     every output in rate.vector { result.has(output.line) }
   }
 
-  @position.map(output => output.line)
-    + @rates.flat_map(rate => rate.vector.map(output => output.line))
+  lines = @position.map(output => output.line) + lines_of_rates(@rates)
+  orientation = @orientation else return lines
+  lines + orientation.lines()
+}
+
+fn OrientationFormulas.lines(self) -> List<Size> {
+  @own_axes.flat_map(vector => vector.map(output => output.line)) + lines_of_rates(@spins)
+}
+
+fn lines_of_rates(rates: [Rate]) -> List<Size> {
+  rates.flat_map(rate => rate.vector.map(output => output.line))
 }
 
 fn ToolFormulas.renumbered(self, moved: Map<Size, Size>) -> ToolFormulas {
@@ -121,8 +139,23 @@ fn ToolFormulas.renumbered(self, moved: Map<Size, Size>) -> ToolFormulas {
       and is_renumbered(rate.vector, result.rates[at].vector, moved)
   }
 
-  rates = @rates.map(rate => Rate { ..rate, vector: renumber(rate.vector, moved) })
-  ToolFormulas { ..self, position: renumber(@position, moved), rates }
+  ToolFormulas {
+    name: @name,
+    position: renumber(@position, moved),
+    rates: renumber_rates(@rates, moved),
+    orientation: @orientation.map(orientation => orientation.renumbered(moved)),
+  }
+}
+
+fn OrientationFormulas.renumbered(self, moved: Map<Size, Size>) -> OrientationFormulas {
+  OrientationFormulas {
+    own_axes: by_axis(own => renumber(@own_axes[own], moved)),
+    spins: renumber_rates(@spins, moved),
+  }
+}
+
+fn renumber_rates(rates: [Rate], moved: Map<Size, Size>) -> List<Rate> {
+  rates.map(rate => Rate { ..rate, vector: renumber(rate.vector, moved) })
 }
 
 spec fn is_renumbered(before: [Output; 3], after: [Output; 3], moved: Map<Size, Size>) -> Bool {
@@ -154,7 +187,8 @@ fn derive_tool(
     rotate never called
   }
 
-  chain = frames.of_chain(tool.chain, joint_values)
+  simplified = frames.of_chain(tool.chain, joint_values)
+  chain = simplified.frames
   rotations = rotation_by_frame(edit code, edit known, chain)
   spec rotated = code
   travel = travel_by_frame(edit code, chain, rotations)
@@ -179,7 +213,9 @@ fn derive_tool(
     joints.has(joint) == linear.moves(joint, tool.chain, joint_values)
   }
 
-  ToolFormulas { name: tool.name, position, rates }
+  if not tool.wants_orientation { return ToolFormulas { name: tool.name, position, rates } }
+  orientation = derive_orientation(edit code, simplified, rotations, joints)
+  ToolFormulas { name: tool.name, position, rates, orientation }
 }
 
 fn rotation_by_frame(edit code: Code, edit known: Rotations, chain: [Frame]) -> List<Rotation> {
@@ -299,6 +335,65 @@ fn sweep(vector: Vector, about: Axis, speed: F64) -> Vector {
   velocity[u] = vector[v].scaled(-speed)
   velocity[v] = vector[u].scaled(speed)
   velocity
+}
+
+// A turn's angle, and its axis in the base's frame.
+data Hinge { angle: Linear, direction: Vector }
+
+// This multiplies the rotation matrix out from the base, which takes at most 18 operations for a
+// turn. Each turn's axis is a column of the product so far, so without gears the spins come free.
+fn derive_orientation(
+  edit code: Code,
+  chain: Simplified,
+  rotations: [Rotation],
+  inputs: [JointId],
+) -> OrientationFormulas {
+  var rows = by_axis(row => unit_vector(row)), hinges = List<Hinge>()
+  for (frame, turn) in chain.lasting_turns() {
+    hinges.push(Hinge { angle: turn.angle, direction: column(rows, Direction { axis: turn.axis }) })
+
+    // A row is one of the base's axes as the frame sees it, so it turns the opposite way.
+    rows = by_axis(row => rotate(edit code, rows[row], turn.axis, rotations[frame].reversed()))
+  }
+
+  own_axes = by_axis(own => {
+    outputs(edit code, column(rows, chain.right_angles.direction_of(Direction {
+      axis: Axis.all[own],
+    })))
+  })
+
+  OrientationFormulas { own_axes, spins: spins_for(edit code, hinges, inputs) }
+}
+
+fn unit_vector(along: Size) -> Vector {
+  by_axis(axis => if axis == along { algebra.constant(1.0) } else { algebra.zero })
+}
+
+// Returns where one of a frame's directions points, given the rows of the frame's matrix.
+fn column(rows: [Vector; 3], direction: Direction) -> Vector {
+  by_axis(
+    row => rows[row][Int(direction.axis)].scaled(if direction.is_negative { -1.0 } else { 1.0 })
+  )
+}
+
+fn spins_for(edit code: Code, hinges: [Hinge], inputs: [JointId]) -> List<Rate> {
+  var spins = List<Rate>()
+  for input in inputs {
+    vector = spin(edit code, hinges, input)
+    spins.push(Rate { joint: input, vector: outputs(edit code, vector) })
+  }
+
+  spins
+}
+
+fn spin(edit code: Code, hinges: [Hinge], input: JointId) -> Vector {
+  var total = zero_vector
+  for hinge in hinges {
+    speed = hinge.angle.factor_of(input).to_float()
+    total = add(edit code, total, by_axis(axis => hinge.direction[axis].scaled(speed)))
+  }
+
+  total
 }
 
 fn of_offset(edit code: Code, offset: [Linear; 3]) -> Vector {

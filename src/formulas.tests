@@ -1,5 +1,7 @@
 import ./description
-import ./examples { arm, is_near, random_description, random_pose }
+import ./examples {
+  arm, is_near, oriented_arm, random_description, random_pose, random_robot, with_orientation,
+}
 import ./matrices { Point }
 
 fn point(vector: [Output; 3], values: [F64]) -> Point {
@@ -7,7 +9,7 @@ fn point(vector: [Output; 3], values: [F64]) -> Point {
 }
 
 test "positions and rates agree with the matrices" (seed: u32) {
-  robot = description.parse(random_description(seed))
+  robot = random_robot(seed, may_orient: each(false, true))
   formulas = derive(robot)
   pose = random_pose(robot, seed)
   values = formulas.code.evaluate(pose)
@@ -25,7 +27,7 @@ test "positions and rates agree with the matrices" (seed: u32) {
 }
 
 test "no line is unused, and none adds a zero or multiplies by a zero or a one" (seed: u32) {
-  formulas = derive(description.parse(random_description(seed)))
+  formulas = derive(random_robot(seed, may_orient: each(false, true)))
   lines = formulas.code.lines
   expect formulas.code.needed_for(formulas.tools.flat_map(tool => tool.lines())).size == lines.size
   for line in lines {
@@ -37,7 +39,7 @@ test "no line is unused, and none adds a zero or multiplies by a zero or a one" 
 }
 
 test "no two sines or cosines are the same, even apart from their signs" (seed: u32) {
-  robot = description.parse(random_description(seed))
+  robot = random_robot(seed, may_orient: each(false, true))
   code = derive(robot).code
   values = code.evaluate(random_pose(robot, seed))
   var sizes = List<F64>()
@@ -49,7 +51,7 @@ test "no two sines or cosines are the same, even apart from their signs" (seed: 
 }
 
 test "with only right angles, nothing is multiplied, and no zero is nearly zero" (seed: u32) {
-  code = derive(description.parse(random_description(seed, only_right_angles: true))).code
+  code = derive(random_robot(seed, may_orient: each(false, true), only_right_angles: true)).code
   for line in code.lines {
     expect line is not :product(_, _) | :sine(_) | :cosine(_)
     if line is :number(bits) { expect bits == 0 or F64.from_bits(bits) > 0.01 }
@@ -106,4 +108,96 @@ test "tools share the sine of an angle, however their chains and gears reach it"
     gear c = {each("a + b", "b + a", "-a - b", "1/3 * b + a + 2/3 * b")}
     """)
   expect derive(robot).code.lines.count(line => line is :sine(_) | :cosine(_)) == 2
+}
+
+fn orientation_of(tool: ToolFormulas) -> OrientationFormulas {
+  tool.orientation else panic("the tool asked for it")
+}
+
+test "axes and spins agree with the matrices, for just the tools that ask" (seed: u32) {
+  robot = random_robot(seed, may_orient: true)
+  formulas = derive(robot)
+  pose = random_pose(robot, seed)
+  values = formulas.code.evaluate(pose)
+  for at, tool in robot.tools() {
+    derived = formulas.tools[at]
+    expect (derived.orientation is not none) == tool.wants_orientation
+    orientation = derived.orientation else continue
+    for own, plain in matrices.end_axes(tool.chain, pose) {
+      expect is_near(point(orientation.own_axes[own], values), plain)
+    }
+
+    expect orientation.spins.map(spin => spin.joint) == derived.rates.map(rate => rate.joint)
+    for spin in orientation.spins {
+      var speeds = List.filled(pose.size, 0.0)
+      speeds[Int(spin.joint)] = 1.0
+      speeds = matrices.apply_gears(robot, speeds)
+      expect is_near(
+        point(spin.vector, values),
+        matrices.velocity(matrices.spins(tool.chain, pose), speeds),
+      )
+    }
+  }
+}
+
+test "right angles give exact zeros and ones in axes and spins" {
+  (first, second) = (each(right_turns), each(right_turns))
+  joint = each("", "turning a about x", "turning a about -z")
+  for third in right_turns {
+    robot = oriented_arm("turn {first}, turn {second}, {joint}, turn {third}")
+    formulas = derive(robot)
+    expect formulas.code.lines.all(line => line is :number(_) | :input(_) | :sine(_) | :cosine(_))
+
+    (chain, pose) = (robot.tools()[0].chain, robot.joints.map(_ => 0.0))
+    (found, values) = (orientation_of(formulas.tools[0]), formulas.code.evaluate(pose))
+    for own, plain in matrices.end_axes(chain, pose) {
+      expect point(found.own_axes[own], values) == by_axis(axis => plain[axis].round())
+    }
+
+    for at, plain in matrices.spins(chain, pose) {
+      expect point(found.spins[at].vector, values) == by_axis(axis => plain[axis].round())
+    }
+  }
+}
+
+test "turns that gears cancel leave axes and spins that are plain numbers" {
+  joints = "turning a about z, turning b about z, turning c about -z"
+  formulas = derive(oriented_arm("{joints}, gear b = -0.7 * a, gear c = -3/7 * b"))
+  expect formulas.code.lines == [:number(F64(0).bits()), :number(F64(1).bits())]
+}
+
+fn operation_count(robot: Robot) -> Int {
+  derive(robot).code.lines.count(line => line is :sum(_, _) | :difference(_, _) | :product(_, _))
+}
+
+// The operations that a tool's orientation may add, in a description without gears.
+fn allowance(tool: Tool) -> Int {
+  20 * tool.chain.count(step => {
+    step.motion == :turn and match step.amount {
+      :joint(_) => true
+      :fixed(degrees) => (degrees.to_float() / 90.0).round() * 90.0 != degrees.to_float()
+    }
+  })
+}
+
+test "a tool's orientation adds at most 20 operations for each turn" (seed: u32, others_ask: Bool) {
+  text = random_description(seed).cut_text("gear").0
+  for tool in description.parse(text).tools() {
+    before = description.parse(with_orientation(text, name => others_ask and name != tool.name))
+    after = description.parse(with_orientation(text, name => others_ask or name == tool.name))
+    expect operation_count(after) - operation_count(before) <= allowance(tool)
+  }
+}
+
+test "so it does in a long chain of nothing but turns" (turns: List<(Direction, u8?)>) {
+  var steps = ""
+  for at, (direction, degrees) in turns {
+    axis = "{if direction.is_negative { "-" } else { "" }}{direction.axis.name}"
+    steps.add(
+      if degrees is some(count) { "turn {axis} {count}," } else { "turning j{at} about {axis}," }
+    )
+  }
+
+  robot = oriented_arm(steps)
+  expect operation_count(robot) <= allowance(robot.tools()[0])
 }

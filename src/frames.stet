@@ -15,6 +15,11 @@ pub data Turn { parent: Size, axis: Axis, angle: Linear }
 // `offset` is how far the chain travels along each of this frame's axes.
 pub data Frame { turn: Turn?, offset: [Linear; 3] }
 
+// The chain ends at the sum of the frames' offsets. The first frame is the base's, which has no
+// turn, and every other comes after its parent. The chain's end faces as the frame `last` does,
+// after the right angles.
+pub data Simplified { frames: List<Frame>, last: Size, right_angles: Orientation }
+
 type Walk {
   frames: List<Frame> = [new_frame(none)],
   frame_by_turn: Map<Turn, Size> = Map(),
@@ -100,21 +105,19 @@ pub spec fn exact_travel(
   so_far.plus(if direction.is_negative { length.negated() } else { length })
 }
 
-// The chain ends at the sum of the frames' offsets. The first frame is the base's, which has no
-// turn, and every other comes after its parent.
-pub fn of_chain(chain: [Step], joint_values: [Linear]) -> List<Frame> {
+pub fn of_chain(chain: [Step], joint_values: [Linear]) -> Simplified {
   proved require every value in joint_values { value.constant.value() == fractions.whole(0) }
-  claim are_simplified(result)
+  claim are_simplified(result.frames)
   claim every joint: JointId {
-    linear.moves(joint, chain, joint_values) or avoid(result, joint)
+    linear.moves(joint, chain, joint_values) or avoid(result.frames, joint)
   }
 
   // Right angles leave nothing behind to round: what's left of each turn is just joints.
-  claim if has_only_right_angles(chain) { has_no_fixed_turn(result) }
+  claim if has_only_right_angles(chain) { has_no_fixed_turn(result.frames) }
 
   // With no turning joint, no turn is left at all, and the offset is exactly where the chain ends.
   claim if has_only_right_angles(chain) and not has_turning_joint(chain) {
-    is_exact(result, chain, joint_values)
+    is_exact(result.frames, chain, joint_values)
   }
 
   var walk = Walk {}
@@ -130,7 +133,19 @@ pub fn of_chain(chain: [Step], joint_values: [Linear]) -> List<Frame> {
     walk.take_step(step, joint_values, proof_only(chain[..at]))
   }
 
-  walk.frames
+  Simplified { frames: walk.frames, last: walk.current, right_angles: walk.right_angles }
+}
+
+// Returns the turns that lead from the base to the last frame, each with the frame that it reaches.
+// Turns that were undone on the way aren't among them.
+pub fn Simplified.lasting_turns(self) -> List<(Size, Turn)> {
+  var turns = List<(Size, Turn)>(), at = @last
+  while @frames[at].turn is some(turn) {
+    turns.push((at, turn))
+    at = turn.parent
+  }
+
+  turns.reversed()
 }
 
 pub spec fn is_exact(frames: [Frame], chain: [Step], joint_values: [Linear]) -> Bool {

@@ -10,7 +10,7 @@ fn show(sum: Linear) -> Text {
 // Shows each frame that the chain travels in, as "parent axis(angle) [offset]".
 fn simplified(steps: Str) -> List<Text> {
   robot = arm(steps)
-  of_chain(robot.tools()[0].chain, linear.of_joints(robot))
+  of_chain(robot.tools()[0].chain, linear.of_joints(robot)).frames
     .filter(frame => frame.offset.any(length => not length.is_zero()))
     .map(frame => {
       offset = "[{frame.offset.map(length => show(length)).join(" ")}]"
@@ -59,4 +59,18 @@ test "a parallelogram's far link keeps its direction" {
 test "gear ratios multiply and cancel exactly" {
   joints = "turning a about z, turning b about z, turning c about z, move x 1"
   expect simplified("{joints}, gear b = -0.7 * a, gear c = 3/7 * b") == ["[1 0 0]"]
+}
+
+fn lasting(steps: Str) -> List<Text> {
+  robot = arm(steps)
+  turns = of_chain(robot.tools()[0].chain, linear.of_joints(robot)).lasting_turns()
+  turns.map(((_, turn)) => "{turn.axis.name}({show(turn.angle)})")
+}
+
+test "the turns that last include those after the last offset, and none that were undone" {
+  expect lasting("turning a about z, move x 1, turning b about z, turn x 100")
+    == ["z(q0+q1)", "x(10)"]
+  expect lasting("turning a about z, turn x 20, move y 1, turn x -20, turning b about y")
+    == ["z(q0)", "y(q1)"]
+  expect lasting("turning a about z, move x 1, turning b about z, turn y 90, gear b = -a") == []
 }
