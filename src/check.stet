@@ -1,28 +1,31 @@
 // Checks formulas against plain matrix multiplication, before they're printed.
 //
 // Each sample is a pose and a speed for every joint. The speeds differ from sample to sample, so a
-// wrong or missing rate shows up in the tool's velocity.
+// wrong or missing rate shows up in the tool's velocity. Spins are compared one at a time.
 import math { pi }
 import random
 import ./axes { by_axis }
 import ./code { Code }
-import ./formulas { Formulas, ToolFormulas }
+import ./formulas { Formulas, OrientationFormulas, Output, ToolFormulas }
 import ./linear { Linear }
 import ./matrices { Point }
 import ./robot { JointId, Robot, Tool }
 
 pub type SampleCount = Int where it >= 1, "must be at least 1"
 
-// The largest error that's allowed, as a part of the tool's reach or of its top speed.
+// The largest error that's allowed, as a part of the most that the quantity could be.
 const tolerance = 1e-9
 
 // The samples are the same on every run, so a description always gets the same verdict.
 const seed = 1
 
-pub type Quantity = position | velocity
+pub type Quantity = position | velocity | x_axis | y_axis | z_axis | spin
+
+const axis_quantities: [Quantity; 3] = [:x_axis, :y_axis, :z_axis]
 
 pub type Refusal =
   | wrong_tools
+  | wrong_vectors(tool: Text)
   | too_large(tool: Text)
   | outside_joint(tool: Text, joint: Text)
   | disagrees(tool: Text, Quantity, found: Point, expected: Point)
@@ -31,6 +34,8 @@ pub Refusal is Shown {
   fn text(self) -> Text {
     match self {
       :wrong_tools => "the formulas aren't for the robot's tools"
+      :wrong_vectors(tool) =>
+        "the formulas for `{tool}` don't have the axes and spins that it asks for"
       :too_large(tool) => "the numbers for `{tool}` get too large for a double"
       :outside_joint(tool, joint) => "the formulas for `{tool}` use `{joint}`, which can't move it"
       :disagrees(tool, quantity, found, expected) => "at a sample pose, the {quantity.name} of `{tool}` is {found} by the formulas, but {expected} by the matrices"
@@ -89,7 +94,7 @@ spec fn agrees(
   derived: ToolFormulas,
   values: [F64],
 ) -> Bool {
-  if position_of(derived, values) returns position
+  if point_of(derived.position, values) returns position
       and velocity_of(derived, values, sample.speeds) returns velocity
       and matrices.position(tool.chain, sample.pose) returns plain_position
       and matrices.rates(tool.chain, sample.pose) returns plain_rates
@@ -165,7 +170,9 @@ fn joints_used(code: Code, derived: ToolFormulas) -> List<JointId> {
     if derived.mentions(code, joint) { result.has(joint) }
   }
 
-  code.joints_read(derived.lines()) + derived.rates.map(rate => rate.joint)
+  joints = code.joints_read(derived.lines()) + derived.rates.map(rate => rate.joint)
+  orientation = derived.orientation else return joints
+  joints + orientation.spins.map(spin => spin.joint)
 }
 
 // `rng` is where the next sample comes from.
@@ -220,17 +227,58 @@ fn compare_tool(
 ) -> F64 {
   claim if succeeds { agrees(tool, limits, sample, derived, values) }
 
-  position = position_of(derived, values)
+  position = point_of(derived.position, values)
   plain_position = matrices.position(tool.chain, sample.pose)
   position_error = compare(tool, :position, position, plain_position, limits.reach)
 
   velocity = velocity_of(derived, values, sample.speeds)
   plain_velocity = matrices.velocity(matrices.rates(tool.chain, sample.pose), sample.speeds)
-  max(position_error, compare(tool, :velocity, velocity, plain_velocity, limits.top_speed))
+  error = max(position_error, compare(tool, :velocity, velocity, plain_velocity, limits.top_speed))
+
+  if (derived.orientation is not none) != tool.wants_orientation {
+    fail Refusal.wrong_vectors(tool.name)
+  }
+
+  orientation = derived.orientation else return error
+  axes_error = compare_axes(tool, sample.pose, orientation, values)
+  max(error, max(axes_error, compare_spins(tool, limits.drives, sample.pose, orientation, values)))
 }
 
-fn position_of(tool: ToolFormulas, values: [F64]) -> Point {
-  by_axis(axis => tool.position[axis].value(values))
+fn compare_axes(tool: Tool, pose: [F64], derived: OrientationFormulas, values: [F64]) -> F64 {
+  plain = matrices.end_axes(tool.chain, pose)
+  var worst = 0.0
+  for own in 0..3 {
+    found = point_of(derived.own_axes[own], values)
+    worst = max(worst, compare(tool, axis_quantities[own], found, plain[own], 1.0))
+  }
+
+  worst
+}
+
+// Each spin has its own limit, so that a large one can't hide a mistake in a small one.
+fn compare_spins(
+  tool: Tool,
+  drives: [Drive],
+  pose: [F64],
+  derived: OrientationFormulas,
+  values: [F64],
+) -> F64 {
+  if derived.spins.map(spin => spin.joint) != drives.map(drive => drive.input) {
+    fail Refusal.wrong_vectors(tool.name)
+  }
+
+  by_joint = matrices.spins(tool.chain, pose)
+  var worst = 0.0
+  for at, drive in drives {
+    found = point_of(derived.spins[at].vector, values)
+    worst = max(worst, compare(tool, :spin, found, drive.spin(by_joint), drive.top_spin()))
+  }
+
+  worst
+}
+
+fn point_of(vector: [Output; 3], values: [F64]) -> Point {
+  by_axis(axis => vector[axis].value(values))
 }
 
 fn velocity_of(tool: ToolFormulas, values: [F64], speeds: [F64]) -> Point {
@@ -255,15 +303,48 @@ fn compare(tool: Tool, quantity: Quantity, found: Point, expected: Point, scale:
 }
 
 // How far and how fast a tool could go in a sample, if none of its steps canceled. Rounding errors
-// grow with these, even where the true answer is zero.
-data Extent { reach: F64, top_speed: F64 }
+// grow with these, even where the true answer is zero. A tool that asks for orientation has a drive
+// for each input that moves it.
+data Extent { reach: F64, top_speed: F64, drives: List<Drive> }
 
-fn extents_of(robot: Robot, tools: [Tool]) -> List<Extent> {
-  bounds = joint_bounds(robot)
-  tools.map(tool => extent(tool, bounds))
+// How fast each of a chain's turning joints goes, for a unit of one input's speed. The ratios come
+// from the exact sums, so those that cancel leave no rounding error to allow for.
+data Drive { input: JointId, ratios: List<(JointId, F64)> }
+
+// `by_joint` has each joint's spin, if it moves alone.
+fn Drive.spin(self, by_joint: [Point]) -> Point {
+  by_axis(axis => @ratios.sum(((joint, ratio)) => ratio * by_joint[Int(joint)][axis]))
 }
 
-fn extent(tool: Tool, joint_bounds: [F64]) -> Extent {
+// Below the smallest normal double, rounding errors stop shrinking with the number.
+fn Drive.top_spin(self) -> F64 {
+  max(@ratios.sum(((_, ratio)) => ratio.abs()), F64.smallest_normal())
+}
+
+fn drives_of(tool: Tool, joint_values: [Linear]) -> List<Drive> {
+  if not tool.wants_orientation { return [] }
+  inputs = linear.moving_joints(tool.chain, joint_values).keys().sorted()
+  inputs.map(input => Drive { input, ratios: turning_ratios(tool, joint_values, input) })
+}
+
+fn turning_ratios(tool: Tool, joint_values: [Linear], input: JointId) -> List<(JointId, F64)> {
+  var ratios = List<(JointId, F64)>()
+  for step in tool.chain {
+    (:turn, :joint(id)) = (step.motion, step.amount) else continue
+    ratio = joint_values[Int(id)].factor_of(input)
+    if not ratio.is_zero() { ratios.push((id, ratio.to_float())) }
+  }
+
+  ratios
+}
+
+fn extents_of(robot: Robot, tools: [Tool]) -> List<Extent> {
+  joint_values = linear.of_joints(robot)
+  bounds = joint_bounds(robot, joint_values)
+  tools.map(tool => extent(tool, joint_values, bounds))
+}
+
+fn extent(tool: Tool, joint_values: [Linear], joint_bounds: [F64]) -> Extent {
   var fixed_length = 0.0, sliding = 0.0, turning = 0.0
   for step in tool.chain {
     match (step.amount, step.motion) {
@@ -275,13 +356,12 @@ fn extent(tool: Tool, joint_bounds: [F64]) -> Extent {
   }
 
   reach = fixed_length + sliding
-  Extent { reach, top_speed: sliding + turning * reach }
+  Extent { reach, top_speed: sliding + turning * reach, drives: drives_of(tool, joint_values) }
 }
 
 // The most that each joint's value or speed could be in a sample. It comes from the exact sums,
 // since adding up the ratios' sizes would overshoot by more with every gear that subtracts.
-fn joint_bounds(robot: Robot) -> List<F64> {
-  values = linear.of_joints(robot)
+fn joint_bounds(robot: Robot, values: [Linear]) -> List<F64> {
   var bounds = values.map(value => pi * value.terms.sum(term => term.factor.to_float().abs()))
 
   // A joint whose ratios all cancel stays still, but in the samples it has their rounding errors.

@@ -1,12 +1,12 @@
 import ./description
-import ./examples { arm, random_description }
+import ./examples { arm, oriented_arm, random_robot, with_orientation }
 
 fn verdict(robot: Robot) -> F64 { verify(robot, formulas.derive(robot), 20) }
 
 const polar = "move z 3, turning a about z, turning b about y, sliding c along z"
 
 test "right formulas pass, far inside the tolerance" (seed_value: u32) {
-  expect verdict(description.parse(random_description(seed_value))) < 1e-13
+  expect verdict(random_robot(seed_value, may_orient: each(false, true))) < 1e-13
 }
 
 test "the unit of length doesn't matter, and nor do gears that only cancel exactly" {
@@ -187,7 +187,7 @@ test "a joint that moves is never allowed for as going further than it can" (
   }
 
   robot = arm(steps)
-  for joint, bound in joint_bounds(robot) {
+  for joint, bound in joint_bounds(robot, linear.of_joints(robot)) {
     furthest = furthest_value(robot, joint)
     expect furthest == 0.0 or bound.is_near(furthest, 1e-12 * furthest)
   }
@@ -195,6 +195,8 @@ test "a joint that moves is never allowed for as going further than it can" (
 
 test "a refusal says what's wrong" {
   expect "{Refusal.too_large("tip")}" == "the numbers for `tip` get too large for a double"
+  expect "{Refusal.wrong_vectors("tip")}"
+    == "the formulas for `tip` don't have the axes and spins that it asks for"
   expect "{Refusal.outside_joint("tip", "b")}"
     == "the formulas for `tip` use `b`, which can't move it"
 }
@@ -202,4 +204,103 @@ test "a refusal says what's wrong" {
 test "an angle keeps its sign when its first term is too small for a double" {
   joints = "turning a about x, turning b about x, turning c about z, move x 1, sliding d along x"
   expect verdict(arm("{joints}, gear b = 1e-200 * a, gear c = 1e-200 * b - d")) < 1e-13
+}
+
+// No entry of its axes is zero, and no entry of c's spin.
+const gimbal = "turning a about z, turning b about y, turning c about x, turn z 20"
+
+// Returns the formulas for `robot`, after a change to the first tool's axes or spins.
+fn tampered(robot: Robot, change: fn(edit OrientationFormulas)) -> Formulas {
+  var derived = formulas.derive(robot)
+  edit orientation = derived.tools[0].orientation else panic("the tool asked for it")
+  change(edit orientation)
+  derived
+}
+
+test "an axis or a spin with one wrong sign is refused" {
+  (robot, own, axis) = (oriented_arm(gimbal), each(0..3), each(0..3))
+  wrong_axis = tampered(robot, (edit found) => {
+    found.own_axes[own][axis].is_negated = not found.own_axes[own][axis].is_negated
+  })
+
+  match own {
+    0 => expect verify(robot, wrong_axis, 1) fails :disagrees("tip", :x_axis, _, _)
+    1 => expect verify(robot, wrong_axis, 1) fails :disagrees("tip", :y_axis, _, _)
+    else => expect verify(robot, wrong_axis, 1) fails :disagrees("tip", :z_axis, _, _)
+  }
+
+  wrong_spin = tampered(robot, (edit found) => {
+    found.spins[2].vector[axis].is_negated = not found.spins[2].vector[axis].is_negated
+  })
+
+  expect verify(robot, wrong_spin, 1) fails :disagrees("tip", :spin, _, _)
+}
+
+test "axes that are a millionth off are refused, whatever the unit of length" {
+  steps = "move x {each("0", "1e-200", "1e200")}, {gimbal}"
+  other = formulas.derive(oriented_arm("{steps}, turn z 0.00006"))
+  expect verify(oriented_arm(steps), other, 20) fails :disagrees("tip", :x_axis, _, _)
+}
+
+test "a tiny spin that's a millionth off is refused, beside large ones" {
+  steps = "{gimbal}, link motor on base, turning counts about z"
+  other = formulas.derive(oriented_arm("{steps}, gear b = 7.500008e-9 * counts"))
+  expect verify(oriented_arm("{steps}, gear b = 7.5e-9 * counts"), other, 20) fails :disagrees(
+    "tip",
+    :spin,
+    _,
+    _,
+  )
+}
+
+test "a sliding joint may only spin the tool through its gears" {
+  robot = oriented_arm("turning a about z, sliding b along x")
+  wrong = tampered(robot, (edit found) => { found.spins[1].vector = found.spins[0].vector })
+  expect verify(robot, wrong, 20) fails :disagrees("tip", :spin, _, _)
+  expect verdict(oriented_arm("turning a about z, sliding b along x, gear a = 2 * b")) < 1e-13
+}
+
+test "a spin that's missing, extra or out of order is refused, even if it's zero" {
+  robot = oriented_arm("sliding a along x, sliding b along y")
+  wrong = tampered(robot, (edit found) => match each(0..3) {
+    0 => found.spins.truncate(1)
+    1 => found.spins.push(found.spins[0])
+    else => found.spins.reverse()
+  })
+
+  expect verify(robot, wrong, 20) fails :wrong_vectors("tip")
+}
+
+test "orientation is refused where it wasn't asked for, and missed where it was" {
+  (plain, oriented) = (arm(gimbal), oriented_arm(gimbal))
+  expect verify(plain, formulas.derive(oriented), 20) fails :wrong_vectors("tip")
+  expect verify(oriented, formulas.derive(plain), 20) fails :wrong_vectors("tip")
+}
+
+test "a joint from another chain is refused in axes and spins, even where it cancels" {
+  robot = description.parse(with_orientation(two_arms, _ => true))
+  var wrong = formulas.derive(robot)
+  outside = JointId.at(robot.joints, 1)
+  b = wrong.code.line_for(:input(outside))
+  zero = Output { line: wrong.code.line_for(:difference(b, b)), is_negated: false }
+  edit found = wrong.tools[0].orientation else panic("the tool asked for it")
+  match each(0..3) {
+    0 => found.own_axes[2][0] = zero
+    1 => found.spins[0].vector[0] = zero
+    else => found.spins.push(formulas.Rate { joint: outside, vector: [found.own_axes[2][0]; 3] })
+  }
+
+  expect verify(robot, wrong, 20) fails :outside_joint("left", "b")
+}
+
+test "right spins pass where ratios only cancel exactly, or are very small" {
+  gear = each(
+    "b = 0.1 * a + 0.2 * a - 0.3 * a",
+    "b = 0.1 * a + 0.2 * a - 0.3 * a + d",
+    "b = 1e-200 * a",
+    "b = 1e-200 * d, gear d = 1e-120 * a",
+    "b = 1e-200 * d, gear d = 1e-200 * a",
+  )
+  steps = "sliding a along x, turning c about x, turn y 20, turning b about z"
+  expect verdict(oriented_arm("{steps}, sliding d along y, gear {gear}")) < 1e-13
 }
