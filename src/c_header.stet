@@ -3,8 +3,9 @@
 //
 // Every name from the description gets a prefix, since it might be a keyword or a macro in C. The
 // include guard starts with none of those prefixes, and ends unlike the structs and the function.
+import ./axes { Axis }
 import ./code { Operation }
-import ./formulas { Formulas, Output, Rate }
+import ./formulas { Formulas, Output, ToolFormulas }
 import ./robot { Robot }
 
 // A piece that's used once is written where it's used, unless it's longer than this.
@@ -62,19 +63,44 @@ fn tools_struct(robot: Robot, formulas: Formulas, name: Str) -> Text {
   var text = """
     // Each vector is x, y and z in the base's frame. per_JOINT is how fast the position changes with
     // that joint, for each radian or unit of length.
-    struct {name}_tools \{
 
     """
+  if formulas.tools.any(tool => tool.orientation is not none) {
+    text.add("""
+      // x_axis, y_axis and z_axis are the tool's own axes. spin_JOINT is how fast the tool turns with
+      // that joint, in radians for each radian or unit of length.
+
+      """)
+  }
+
+  text.add("struct {name}_tools \{\n")
   for tool in formulas.tools {
-    text.add("    struct \{\n        double position[3];\n")
-    for rate in tool.rates { text.add("        double {rate_field(robot, rate)}[3];\n") }
+    text.add("    struct \{\n")
+    for (field, _) in fields(robot, tool) { text.add("        double {field}[3];\n") }
     text.add("    } tool_{tool.name};\n")
   }
 
   text + "};\n"
 }
 
-fn rate_field(robot: Robot, rate: Rate) -> Text { "per_{robot.joints[rate.joint].name}" }
+// Returns a tool's vectors in the order that they're printed, each with its field's name.
+fn fields(robot: Robot, tool: ToolFormulas) -> List<(Text, [Output; 3])> {
+  var all: List<(Text, [Output; 3])> = [("position", tool.position)]
+  for rate in tool.rates {
+    all.push(("per_{robot.joints[rate.joint].name}", rate.vector))
+  }
+
+  orientation = tool.orientation else return all
+  for own in Axis.all {
+    all.push(("{own.name}_axis", orientation.own_axes[Int(own)]))
+  }
+
+  for spin in orientation.spins {
+    all.push(("spin_{robot.joints[spin.joint].name}", spin.vector))
+  }
+
+  all
+}
 
 fn body(robot: Robot, formulas: Formulas) -> Text {
   lines = formulas.code.lines
@@ -87,9 +113,8 @@ fn body(robot: Robot, formulas: Formulas) -> Text {
     if at > 0 { printer.body.add("\n") }
     printer.body.add("    // {tool.name}\n")
     for line in tool.lines() { printer.compute_through(line) }
-    printer.assign("tool_{tool.name}.position", tool.position)
-    for rate in tool.rates {
-      printer.assign("tool_{tool.name}.{rate_field(robot, rate)}", rate.vector)
+    for (field, vector) in fields(robot, tool) {
+      printer.assign("tool_{tool.name}.{field}", vector)
     }
   }
 

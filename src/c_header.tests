@@ -66,7 +66,8 @@ fn guard_count(header: Str) -> Int { words_in(header).count(word => word == guar
 
 // Prints a robot whose joint and tool are both called `part`.
 fn printed_with_names(name: Str, part: Str) -> Text {
-  robot = description.parse("tool {part} on base\nturning {part} about z\nmove x 1")
+  robot =
+    description.parse("tool {part} on base with orientation\nturning {part} about z\nmove x 1")
   print(robot, formulas.derive(robot), name)
 }
 

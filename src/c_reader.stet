@@ -72,6 +72,15 @@ fn Reader.read_tools_struct(edit self, name: Str, robot: Robot, formulas: Formul
       @read_field(tool.name, "per_{robot.joints[rate.joint].name}", rate.vector)
     }
 
+    if tool.orientation is some(orientation) {
+      @read_field(tool.name, "x_axis", orientation.own_axes[0])
+      @read_field(tool.name, "y_axis", orientation.own_axes[1])
+      @read_field(tool.name, "z_axis", orientation.own_axes[2])
+      for spin in orientation.spins {
+        @read_field(tool.name, "spin_{robot.joints[spin.joint].name}", spin.vector)
+      }
+    }
+
     @input.expect_token("} tool_{tool.name};")
   }
 

@@ -1,6 +1,5 @@
 import ./c_header
-import ./description
-import ./examples { arm, random_description }
+import ./examples { arm, oriented_arm, random_robot }
 
 // Prints the robot's header, changes it, and says what the reader makes of that.
 fn verdict(robot: Robot, change: fn(Text) -> Text) -> Text {
@@ -13,7 +12,7 @@ fn verdict(robot: Robot, change: fn(Text) -> Text) -> Text {
 }
 
 test "the printed C reads back as the formulas" (seed: u32) {
-  expect verdict(description.parse(random_description(seed)), text => text) == "accepted"
+  expect verdict(random_robot(seed, may_orient: each(false, true)), text => text) == "accepted"
 }
 
 test "so it does with extreme numbers, names from C, unused joints or none" {
@@ -71,11 +70,25 @@ test "a slip in a bracket, a sign, a number or a name is refused" {
   expect verdict(arm(wrist), text => changed(text, from, to)) == message
 }
 
+const orientation_slips: List<(Text, Text, Text)> = [
+  ("y_axis[0] = -s_a", "y_axis[0] = s_a", "tool_tip.y_axis[0] gets the wrong value"),
+  ("spin_b[1] = c_a", "spin_b[1] = s_a", "tool_tip.spin_b[1] gets the wrong value"),
+  ("out->tool_tip.z_axis[2]", "// ", "tool_tip.z_axis[2] is never set"),
+  ("out->tool_tip.spin_a[0]", "// ", "tool_tip.spin_a[0] is never set"),
+  ("double x_axis[3];", "", "expected `double x_axis[3];`"),
+  ("double spin_b[3];", "", "expected `double spin_b[3];`"),
+]
+
+test "so is a slip in an axis or a spin" {
+  (from, to, message) = orientation_slips[each(0..orientation_slips.size)]
+  expect verdict(oriented_arm(wrist), text => changed(text, from, to)) == message
+}
+
 test "no sign, bracket, digit or statement of the function can change unnoticed" (
   seed: u32,
   position: u16,
 ) {
-  robot = description.parse(random_description(seed))
+  robot = random_robot(seed, may_orient: each(false, true))
   found = verdict(robot, text => {
     var lines = text.lines().map(line => "{line}")
     statements = List.filled_by(lines.size, at => at).filter(at => lines[at].contains(" = "))
