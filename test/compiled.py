@@ -26,12 +26,15 @@ NAMES = ["double", "NAN", "in", "out", "sin", "t1", "s1", "linux"] + [f"j{n}" fo
 class Robot:
     def __init__(self, rng):
         self.text, self.joints, self.gears, self.tools = "", [], {}, {}
-        chains = {"base": []}
+        chains, self.oriented = {"base": []}, set()
         link_count = rng.randint(1, 6)
         for link in range(link_count):
             name, parent = f"l{link}", rng.choice(list(chains)[-2:])
             is_tool = link == link_count - 1 or rng.random() < 0.3
-            self.text += f"{'tool' if is_tool else 'link'} {name} on {parent}\n"
+            if is_tool and rng.random() < 0.6:
+                self.oriented.add(name)
+            ending = " with orientation" if name in self.oriented else ""
+            self.text += f"{'tool' if is_tool else 'link'} {name} on {parent}{ending}\n"
             chains[name] = chains[parent] + [self.add_step(rng) for _ in range(rng.randint(0, 7))]
             if is_tool:
                 self.tools[name] = chains[name]
@@ -71,8 +74,7 @@ class Robot:
             found.extend(self.gears.get(joint, []))
         return set(found)
 
-    def position(self, tool, pose):
-        point = [0, 0, 0]
+    def position(self, tool, pose, point=(0, 0, 0)):
         for is_turn, axis, amount in reversed(self.tools[tool]):
             if isinstance(amount, str):
                 amount = self.value(amount, pose)
@@ -88,6 +90,17 @@ class Robot:
     def rate(self, tool, pose, joint):
         nudged = {**pose, joint: pose[joint] + 1e-30j}
         return [entry.imag / 1e-30 for entry in self.position(tool, nudged)]
+
+    def axes(self, tool, pose):
+        origin = self.position(tool, pose)
+        ends = [self.position(tool, pose, unit) for unit in [(1, 0, 0), (0, 1, 0), (0, 0, 1)]]
+        return [[a - b for a, b in zip(end, origin)] for end in ends]
+
+    def spin(self, tool, pose, joint):
+        """Half the sum of each axis crossed with its own rate."""
+        axes = self.axes(tool, {**pose, joint: pose[joint] + 1e-30j})
+        parts = [cross([e.real for e in axis], [e.imag / 1e-30 for e in axis]) for axis in axes]
+        return [sum(entries) / 2 for entries in zip(*parts)]
 
 
 def cross(a, b):
@@ -107,6 +120,14 @@ def calls_for(robot, name, header, rng):
                 vectors[f"per_{joint}"] = rate
             else:
                 assert max(map(abs, rate)) < 1e-12, f"{tool} lacks {joint}'s rate:\n{robot.text}"
+
+        if tool in robot.oriented:
+            rated = [joint for joint in robot.inputs if f"per_{joint}" in vectors]
+            for label, axis in zip("xyz", robot.axes(tool, pose)):
+                vectors[f"{label}_axis"] = [entry.real for entry in axis]
+            for joint in rated:
+                vectors[f"spin_{joint}"] = robot.spin(tool, pose, joint)
+        assert re.findall(rf"out->tool_{tool}\.(\w+)\[0\]", header) == list(vectors), robot.text
 
         # A NaN would spoil any formula that used a joint from outside the chain.
         values = ", ".join(f".q_{j} = {pose[j] if j in movers else 'NAN'}" for j in robot.inputs)

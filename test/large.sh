@@ -4,8 +4,8 @@ set -eu
 
 # A snake whose axes all cross, so that no turns can be combined.
 snake() {
-  awk -v count="$1" 'BEGIN {
-    print "tool tip on base"
+  awk -v count="$1" -v ending="${2-}" 'BEGIN {
+    print "tool tip on base", ending
     for (i = 0; i < count; i++) {
       print "turning j" i " about " (i % 2 ? "x" : "y")
       print "move z 0.01"
@@ -18,13 +18,23 @@ test "$(grep -c '= sin(' free.h)" = 200
 test "$(grep -c 'double per_' free.h)" = 200
 test "$(wc -l < free.h)" -lt 100000
 
+# Orientation takes no more sines, and at most 20 more operations for each joint.
+operations() { grep -o ' [-+*] ' "$1" | wc -l; }
+snake 200 'with orientation' | "$PROGRAM" > oriented.h
+test "$(grep -c '= sin(' oriented.h)" = 200
+test "$(grep -c 'double spin_' oriented.h)" = 200
+test "$(($(operations oriented.h) - $(operations free.h)))" -le 4000
+
 # Two tendons bend all of this one's joints, each through a long train of gears.
 {
   snake 5000
   awk 'BEGIN { for (i = 2; i < 5000; i++) print "gear j" i " = j" i - 2 }'
-} | "$PROGRAM" > geared.h
+} > geared.robot
+"$PROGRAM" geared.robot > geared.h
 test "$(grep -c '= sin(' geared.h)" = 2
 test "$(grep -c 'double per_' geared.h)" = 2
+sed '1s/$/ with orientation/' geared.robot | "$PROGRAM" > geared.h
+test "$(grep -c 'double spin_' geared.h)" = 2
 
 # Each gear here makes the exact ratios two digits longer.
 awk 'BEGIN {
