@@ -6,7 +6,7 @@ import math { pi }
 import random
 import ./axes { by_axis }
 import ./code { Code }
-import ./formulas { Formulas, OrientationFormulas, Output, ToolFormulas }
+import ./formulas { Formulas, OrientationFormulas, Output, Rate, ToolFormulas }
 import ./linear { Linear }
 import ./matrices { Point }
 import ./robot { JointId, Robot, Tool }
@@ -101,7 +101,44 @@ spec fn agrees(
       and matrices.velocity(plain_rates, sample.speeds) returns plain_velocity {
     is_within_a_billionth(position, plain_position, limits.reach)
       and is_within_a_billionth(velocity, plain_velocity, limits.top_speed)
+      and (derived.orientation is not none) == tool.wants_orientation
+      and if derived.orientation is some(orientation) {
+        axes_agree(tool, sample.pose, orientation, values)
+          and spins_agree(tool, limits.drives, sample.pose, orientation, values)
+      }
   }
+}
+
+spec fn axes_agree(tool: Tool, pose: [F64], derived: OrientationFormulas, values: [F64]) -> Bool {
+  if matrices.end_axes(tool.chain, pose) returns plain {
+    every own in 0..3 {
+      if point_of(derived.own_axes[own], values) returns found {
+        is_within_a_billionth(found, plain[own], 1.0)
+      }
+    }
+  }
+}
+
+spec fn spins_agree(
+  tool: Tool,
+  drives: [Drive],
+  pose: [F64],
+  derived: OrientationFormulas,
+  values: [F64],
+) -> Bool {
+  derived.spins.size == drives.size
+    and if matrices.spins(tool.chain, pose) returns by_joint {
+      every at, drive in drives { spin_agrees(drive, by_joint, derived.spins[at], values) }
+    }
+}
+
+spec fn spin_agrees(drive: Drive, by_joint: [Point], spin: Rate, values: [F64]) -> Bool {
+  spin.joint == drive.input
+    and if point_of(spin.vector, values) returns found
+        and drive.spin(by_joint) returns plain
+        and drive.top_spin() returns limit {
+          is_within_a_billionth(found, plain, limit)
+        }
 }
 
 // No NaN or infinity can pass for agreement.
@@ -245,6 +282,8 @@ fn compare_tool(
 }
 
 fn compare_axes(tool: Tool, pose: [F64], derived: OrientationFormulas, values: [F64]) -> F64 {
+  claim if succeeds { axes_agree(tool, pose, derived, values) }
+
   plain = matrices.end_axes(tool.chain, pose)
   var worst = 0.0
   for own in 0..3 {
@@ -263,6 +302,8 @@ fn compare_spins(
   derived: OrientationFormulas,
   values: [F64],
 ) -> F64 {
+  claim if succeeds { spins_agree(tool, drives, pose, derived, values) }
+
   if derived.spins.map(spin => spin.joint) != drives.map(drive => drive.input) {
     fail Refusal.wrong_vectors(tool.name)
   }
@@ -270,6 +311,10 @@ fn compare_spins(
   by_joint = matrices.spins(tool.chain, pose)
   var worst = 0.0
   for at, drive in drives {
+    invariant every done in 0..at {
+      spin_agrees(drives[done], by_joint, derived.spins[done], values)
+    }
+
     found = point_of(derived.spins[at].vector, values)
     worst = max(worst, compare(tool, :spin, found, drive.spin(by_joint), drive.top_spin()))
   }

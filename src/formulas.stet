@@ -41,6 +41,9 @@ pub fn derive(robot: Robot) -> Formulas {
     result.tools[at].has_just_joints_of(tool, linear.of_joints(robot), result.code)
   }
 
+  // Just the tools that ask get axes and spins, with a spin for each rate, in the same order.
+  claim every at, tool in robot.tools() { result.tools[at].is_oriented_as(tool) }
+
   // Across all the tools, no base angle has its sine and cosine derived twice, and there's no other
   // way to get one.
   claim before algebra.of_varying_angle(_, base) {
@@ -59,6 +62,7 @@ pub fn derive(robot: Robot) -> Formulas {
       formulas.tools[done].has_just_joints_of(tools[done], joint_values, formulas.code)
     }
 
+    invariant every done in 0..at { formulas.tools[done].is_oriented_as(tools[done]) }
     invariant every algebra.of_varying_angle(_, base) returned _ { known.by_base.has(base) }
 
     drafted = derive_tool(edit draft, edit known, tool, joint_values)
@@ -81,9 +85,24 @@ spec fn ToolFormulas.has_just_joints_of(
   }
 }
 
+spec fn ToolFormulas.is_oriented_as(self, tool: Tool) -> Bool {
+  orientation = @orientation else return not tool.wants_orientation
+  tool.wants_orientation and have_same_joints(orientation.spins, @rates)
+}
+
+spec fn have_same_joints(a: [Rate], b: [Rate]) -> Bool {
+  a.size == b.size and every at, rate in a { rate.joint == b[at].joint }
+}
+
 spec fn ToolFormulas.avoids(self, code: Code, joint: JointId) -> Bool {
   outputs_avoid(@position, code, joint)
-    and every rate in @rates { outputs_avoid(rate.vector, code, joint) }
+    and (every rate in @rates { outputs_avoid(rate.vector, code, joint) })
+    and if @orientation is some(orientation) { orientation.avoids(code, joint) }
+}
+
+spec fn OrientationFormulas.avoids(self, code: Code, joint: JointId) -> Bool {
+  (every vector in @own_axes { outputs_avoid(vector, code, joint) })
+    and every spin in @spins { outputs_avoid(spin.vector, code, joint) }
 }
 
 spec fn outputs_avoid(vector: [Output; 3], code: Code, joint: JointId) -> Bool {
@@ -102,10 +121,20 @@ spec fn rotations_avoid(rotations: [Rotation], code: Code, joint: JointId) -> Bo
   every rotation in rotations { rotation.avoids(code, joint) }
 }
 
-// Whether a joint appears in a tool's formulas: as one that it has a rate for, or as an input.
+// Whether a joint appears in a tool's formulas: as one that it has a rate or a spin for, or as an
+// input.
 pub spec fn ToolFormulas.mentions(self, code: Code, joint: JointId) -> Bool {
   any_reads(code, @position, joint)
-    or any rate in @rates { rate.joint == joint or any_reads(code, rate.vector, joint) }
+    or any_mentions(code, @rates, joint)
+    or (@orientation is some(orientation) and orientation.mentions(code, joint))
+}
+
+spec fn OrientationFormulas.mentions(self, code: Code, joint: JointId) -> Bool {
+  (any vector in @own_axes { any_reads(code, vector, joint) }) or any_mentions(code, @spins, joint)
+}
+
+spec fn any_mentions(code: Code, rates: [Rate], joint: JointId) -> Bool {
+  any rate in rates { rate.joint == joint or any_reads(code, rate.vector, joint) }
 }
 
 spec fn any_reads(code: Code, vector: [Output; 3], joint: JointId) -> Bool {
@@ -119,24 +148,44 @@ pub fn ToolFormulas.lines(self) -> List<Size> {
     every output in rate.vector { result.has(output.line) }
   }
 
+  claim if @orientation is some(orientation) { orientation.is_among(result) }
+
   lines = @position.map(output => output.line) + lines_of_rates(@rates)
   orientation = @orientation else return lines
   lines + orientation.lines()
 }
 
+spec fn OrientationFormulas.is_among(self, lines: [Size]) -> Bool {
+  (every vector in @own_axes {
+    every output in vector { lines.has(output.line) }
+  })
+    and every spin in @spins {
+      every output in spin.vector { lines.has(output.line) }
+    }
+}
+
 fn OrientationFormulas.lines(self) -> List<Size> {
+  claim @is_among(result)
+
   @own_axes.flat_map(vector => vector.map(output => output.line)) + lines_of_rates(@spins)
 }
 
 fn lines_of_rates(rates: [Rate]) -> List<Size> {
+  claim every rate in rates {
+    every output in rate.vector { result.has(output.line) }
+  }
+
   rates.flat_map(rate => rate.vector.map(output => output.line))
 }
 
 fn ToolFormulas.renumbered(self, moved: Map<Size, Size>) -> ToolFormulas {
-  claim result.rates.size == @rates.size and is_renumbered(@position, result.position, moved)
-  claim every at, rate in @rates {
-    result.rates[at].joint == rate.joint
-      and is_renumbered(rate.vector, result.rates[at].vector, moved)
+  claim is_renumbered(@position, result.position, moved)
+  claim are_renumbered(@rates, result.rates, moved)
+  claim (result.orientation is none) == (@orientation is none)
+  claim if @orientation is some(before) and result.orientation is some(after) {
+    are_renumbered(before.spins, after.spins, moved) and every own in 0..3 {
+      is_renumbered(before.own_axes[own], after.own_axes[own], moved)
+    }
   }
 
   ToolFormulas {
@@ -155,7 +204,15 @@ fn OrientationFormulas.renumbered(self, moved: Map<Size, Size>) -> OrientationFo
 }
 
 fn renumber_rates(rates: [Rate], moved: Map<Size, Size>) -> List<Rate> {
+  claim are_renumbered(rates, result, moved)
+
   rates.map(rate => Rate { ..rate, vector: renumber(rate.vector, moved) })
+}
+
+spec fn are_renumbered(before: [Rate], after: [Rate], moved: Map<Size, Size>) -> Bool {
+  after.size == before.size and every at, rate in before {
+    after[at].joint == rate.joint and is_renumbered(rate.vector, after[at].vector, moved)
+  }
 }
 
 spec fn is_renumbered(before: [Output; 3], after: [Output; 3], moved: Map<Size, Size>) -> Bool {
@@ -181,6 +238,7 @@ fn derive_tool(
   proved require known.are_in(code)
   claim known.are_in(code)
   claim result.has_just_joints_of(tool, joint_values, code)
+  claim result.is_oriented_as(tool)
 
   // Right angles take no arithmetic, so they can't round anything.
   claim if frames.has_only_right_angles(tool.chain) and not frames.has_turning_joint(tool.chain) {
@@ -340,6 +398,10 @@ fn sweep(vector: Vector, about: Axis, speed: F64) -> Vector {
 // A turn's angle, and its axis in the base's frame.
 data Hinge { angle: Linear, direction: Vector }
 
+spec fn hinges_avoid(hinges: [Hinge], code: Code, joint: JointId) -> Bool {
+  every hinge in hinges { avoid(hinge.direction, code, joint) }
+}
+
 // This multiplies the rotation matrix out from the base, which takes at most 18 operations for a
 // turn. Each turn's axis is a column of the product so far, so without gears the spins come free.
 fn derive_orientation(
@@ -348,8 +410,24 @@ fn derive_orientation(
   rotations: [Rotation],
   inputs: [JointId],
 ) -> OrientationFormulas {
+  claim result.spins.size == inputs.size
+    and every at, spin in result.spins { spin.joint == inputs[at] }
+  claim code.extends(old code)
+  claim every joint: JointId {
+    if rotations_avoid(rotations, old code, joint) { result.avoids(code, joint) }
+  }
+
+  claim if chain.frames.size == 1 and chain.frames[0].turn is none { rotate never called }
+
   var rows = by_axis(row => unit_vector(row)), hinges = List<Hinge>()
   for (frame, turn) in chain.lasting_turns() {
+    invariant code.extends(old code)
+    invariant every joint: JointId {
+      if rotations_avoid(rotations, old code, joint) {
+        vectors_avoid(rows, code, joint) and hinges_avoid(hinges, code, joint)
+      }
+    }
+
     hinges.push(Hinge { angle: turn.angle, direction: column(rows, Direction { axis: turn.axis }) })
 
     // A row is one of the base's axes as the frame sees it, so it turns the opposite way.
@@ -377,16 +455,29 @@ fn column(rows: [Vector; 3], direction: Direction) -> Vector {
 }
 
 fn spins_for(edit code: Code, hinges: [Hinge], inputs: [JointId]) -> List<Rate> {
+  claim result.size == inputs.size and every at, rate in result { rate.joint == inputs[at] }
+  claim code.extends(old code)
+  claim every joint: JointId {
+    if hinges_avoid(hinges, old code, joint) {
+      every rate in result { outputs_avoid(rate.vector, code, joint) }
+    }
+  }
+
   var spins = List<Rate>()
   for input in inputs {
-    vector = spin(edit code, hinges, input)
+    vector = total_spin(edit code, hinges, input)
     spins.push(Rate { joint: input, vector: outputs(edit code, vector) })
   }
 
   spins
 }
 
-fn spin(edit code: Code, hinges: [Hinge], input: JointId) -> Vector {
+fn total_spin(edit code: Code, hinges: [Hinge], input: JointId) -> Vector {
+  claim code.extends(old code)
+  claim every joint: JointId {
+    if hinges_avoid(hinges, old code, joint) { avoid(result, code, joint) }
+  }
+
   var total = zero_vector
   for hinge in hinges {
     speed = hinge.angle.factor_of(input).to_float()

@@ -115,9 +115,12 @@ pub fn of_chain(chain: [Step], joint_values: [Linear]) -> Simplified {
   // Right angles leave nothing behind to round: what's left of each turn is just joints.
   claim if has_only_right_angles(chain) { has_no_fixed_turn(result.frames) }
 
-  // With no turning joint, no turn is left at all, and the offset is exactly where the chain ends.
+  // With no turning joint, no turn is left at all. The offset is exactly where the chain ends, and
+  // the right angles are exactly where its axes point.
   claim if has_only_right_angles(chain) and not has_turning_joint(chain) {
-    is_exact(result.frames, chain, joint_values)
+    is_exact(result.frames, chain, joint_values) and every local: Direction {
+      result.right_angles.direction_of(local) == heading(chain, local)
+    }
   }
 
   var walk = Walk {}
@@ -139,6 +142,8 @@ pub fn of_chain(chain: [Step], joint_values: [Linear]) -> Simplified {
 // Returns the turns that lead from the base to the last frame, each with the frame that it reaches.
 // Turns that were undone on the way aren't among them.
 pub fn Simplified.lasting_turns(self) -> List<(Size, Turn)> {
+  claim if @frames.size == 1 and @frames[0].turn is none { result.is_empty() }
+
   var turns = List<(Size, Turn)>(), at = @last
   while @frames[at].turn is some(turn) {
     turns.push((at, turn))
