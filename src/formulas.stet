@@ -435,9 +435,8 @@ fn derive_orientation(
   }
 
   own_axes = by_axis(own => {
-    outputs(edit code, column(rows, chain.right_angles.direction_of(Direction {
-      axis: Axis.all[own],
-    })))
+    direction = chain.right_angles.direction_of(Direction { axis: Axis.all[own] })
+    outputs(edit code, column(rows, direction))
   })
 
   OrientationFormulas { own_axes, spins: spins_for(edit code, hinges, inputs) }
@@ -449,9 +448,8 @@ fn unit_vector(along: Size) -> Vector {
 
 // Returns where one of a frame's directions points, given the rows of the frame's matrix.
 fn column(rows: [Vector; 3], direction: Direction) -> Vector {
-  by_axis(
-    row => rows[row][Int(direction.axis)].scaled(if direction.is_negative { -1.0 } else { 1.0 })
-  )
+  sign = if direction.is_negative { -1.0 } else { 1.0 }
+  by_axis(row => rows[row][Int(direction.axis)].scaled(sign))
 }
 
 fn spins_for(edit code: Code, hinges: [Hinge], inputs: [JointId]) -> List<Rate> {
