@@ -1,9 +1,9 @@
 # jointgen
 
 Turns a description of a robot arm into simplified, straight-line C for each tool's position, and
-for each joint's effect on it (the Jacobian). Before it prints anything, it checks the formulas
-against plain matrix multiplication at sample poses, and reads its own C back to confirm that it's
-those formulas.
+for each joint's effect on it (the Jacobian). If you ask, it does the same for the way a tool points.
+Before it prints anything, it checks the formulas against plain matrix multiplication at sample
+poses, and reads its own C back to confirm that it's those formulas.
 
 Build it with `stet build`, which writes tmp/main, and then:
 
@@ -26,6 +26,7 @@ a wrong option or a failure to read or write, and 3 if the formulas or their C f
 |-|-|
 | `link NAME on PARENT` | Starts a link at the end of an earlier one, or on `base`. The steps below it lead to its own end. |
 | `tool NAME on PARENT` | The same, and formulas are printed for its end. |
+| `tool NAME on PARENT with orientation` | The same, with its axes and spins too. |
 | `move x 0.4` | A fixed offset, in any one unit of length. |
 | `turn x 90` | A fixed turn, in degrees, by the right-hand rule. |
 | `sliding NAME along z` | A sliding joint. |
@@ -54,6 +55,30 @@ For the robot above, this prints the tip's x, and how fast its y changes with th
 The header is C99, and links with `-lm`. A tool's velocity is the sum of its `per_` vectors, each
 times that joint's speed.
 
+## Which way a tool points
+
+End a tool's line in `with orientation`. That applies to this tool alone, and not to tools on it.
+
+    tool tip on upper with orientation
+
+After its position and its `per_` vectors, the tool then has these, all in the base's frame:
+
+| Vector | Meaning |
+|-|-|
+| `x_axis`, `y_axis`, `z_axis` | The unit axes of the frame that the tool's last step leaves. They're the columns of its rotation matrix. |
+| `spin_JOINT` | Its angular velocity for each unit of that joint's speed, in radians, by the right-hand rule. There's one for each `per_JOINT`, and gears count in the same way. |
+
+The tool's angular velocity is the sum of its spins, each times that joint's speed. In the program
+above, this prints which way the tip points, and how fast it turns about z when the shoulder goes
+at 2 radians a second and the elbow at -0.5:
+
+    const double *aim = tools.tool_tip.x_axis;
+    double turning = 2.0 * tools.tool_tip.spin_shoulder[2] - 0.5 * tools.tool_tip.spin_elbow[2];
+    printf("%g %g %g, %g\n", aim[0], aim[1], aim[2], turning);  // 1 0 0, 1.5
+
+Without gears, this adds at most 20 multiplications, additions and subtractions for each turning
+joint in the tool's chain, and 20 for each fixed turn there that isn't a multiple of 90 degrees.
+
 ## How sure it is
 
 **Proved,** for runs that finish. The proofs take the claims of Stet's own libraries as given.
@@ -65,22 +90,27 @@ times that joint's speed.
   input that hardly moves the tool within pi of zero, such as one in fine encoder counts. Choosing
   the samples, working out those two limits, evaluating the formulas and multiplying the matrices
   are only tested.
+- **What passing means for orientation.** Just the tools that ask have axes and spins, with a spin
+  for each rate, in the same order. At every sample, each entry of an axis is within a billionth of
+  the matrices'. Each spin is compared by itself, to a billionth of how fast its joint could turn
+  the tool if none of the turns canceled. Working out that limit, getting axes and spins from the
+  matrices, and adding up the latter by the gears' ratios are only tested.
 - **Chains and gears,** which the formulas and the matrices share. Every tool is listed, with exactly
   the steps from the base to its end. Each geared joint is the sum of its drivers times their
   ratios: exactly in the formulas, and in doubles in the samples.
 - **Right angles are exact.** However parallel turns add up, what's left to take a sine of is never
   a fixed multiple of 90 degrees. If all of a chain's fixed turns are right angles, no fixed angle is
   left at all. If it has no turning joint either, its position is the exact sum of its moves, each
-  along the axis that the rotation formula gives, and nothing is multiplied by a rotation. For other
-  chains, which axis each step ends up on is checked at the samples. Writing the exact numbers as
-  doubles is only tested.
+  along the axis that the rotation formula gives, its own axes lie exactly where that formula puts
+  them, and nothing is multiplied by a rotation. For other chains, which axis each step ends up on
+  is checked at the samples. Writing the exact numbers and directions as doubles is only tested.
 - **Each sine and cosine is derived once.** Angles with a joint in them that are equal or opposite,
-  give or take right angles, get the same sine and cosine, across all tools. No two lines do the same
-  operation on the same operands. That copying the needed lines out of the draft keeps them shared is
-  only tested.
-- **No outside joints.** A tool's formulas read no joint unless it's in the tool's chain, or drives
-  one that is by ratios that don't cancel. The tool has a rate for just those joints, leaving out
-  any that are geared.
+  give or take right angles, get the same sine and cosine, across all tools and all their vectors.
+  No two lines do the same operation on the same operands. That copying the needed lines out of the
+  draft keeps them shared is only tested.
+- **No outside joints.** A tool's formulas, including its axes and spins, read no joint unless it's
+  in the tool's chain, or drives one that is by ratios that don't cancel. The tool has a rate for
+  just those joints, leaving out any that are geared.
 - **Exact arithmetic.** Fractions, and sums of joints, are added, negated and scaled exactly. Each has
   one form (lowest terms, joints in order, no zero factor), so equal ones are always seen as equal.
 
@@ -94,6 +124,8 @@ times that joint's speed.
 **Only tested**
 - That the formulas are right at other poses, that zero terms are dropped and parallel turns
   combined, and that right formulas pass the checks.
+- That orientation stays within its 20 operations for each turn, and that a description that doesn't
+  ask for it gives the same code as before there was a way to ask.
 - That a description and its numbers are read as they're written, and that mistakes are refused with
   their lines. The check can't see a misreading, so generated robots are written out and read again.
 - That no name clashes with the include guard, and that a real compiler reads the C in the same way.
@@ -101,4 +133,5 @@ times that joint's speed.
   reference. It skips itself if there's no `cc`.
 
 The code grows with a chain's length times the number of joints that move it. A chain of 100 free
-joints gives 10,000 lines at once, and one of 1,000 gives a million, in 3 seconds and 550 MB.
+joints gives 10,000 lines at once, and one of 1,000 gives a million, in 3 seconds and 550 MB, with
+or without orientation.
