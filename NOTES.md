@@ -1,7 +1,10 @@
 # Notes
 
 ## Open questions about the spec
-None.
+- What should `--comments` do with a comment that ends in `\`, or in `??/`, which is C99's other way
+  to write one? Copied exactly, it would make C take the header's next line as comment too, and lose
+  a field or a formula. Rule 2 forbids that, so for now the whole text is copied, and ` //` is added
+  after it. The other choice is to refuse the line.
 
 ## Rules that must always hold
 1. The formulas put each tool where plain matrix multiplication puts it, and give each joint the
@@ -15,10 +18,12 @@ None.
 7. A tool's axes are where plain matrix multiplication puts them, and each spin is how that joint
    really turns them, counting its gears. Rules 2 to 5 hold for axes and spins too.
 8. A description that doesn't ask for orientation gives exactly the code that it gave before there
-   was a way to ask.
+   was a way to ask, apart from any comments that `--comments` copies.
 9. Without gears, a tool's orientation adds at most 20 multiplications, additions and subtractions
    for each turning joint in its chain, and 20 for each fixed turn there that isn't a multiple of 90
    degrees. A change of sign isn't counted.
+10. A comment is only ever printed beside the joint or tool whose line it's on.
+11. Without `--comments`, the header is exactly what it was before there was such an option.
 
 ## Other rules that a user would notice
 - The printed language is C.
@@ -55,5 +60,11 @@ None.
 - A robot with no joints gets a function that takes only `out`.
 - Lines end with LF or CR LF. Any other line break in the middle of a comment is a mistake: a lone CR,
   a vertical tab, a form feed, U+0085, U+2028 or U+2029.
+- A line's comment is all that follows its first `#`, less the white space at both ends. That's
+  Unicode's white space, so it includes a no-break space. If nothing is left, there's no comment.
+- `--comments` copies the text as it's written, on one line however long. Each byte that isn't UTF-8
+  becomes one U+FFFD.
+- A copied comment that ends in `\` or `??/` gets ` //` after it. So does one where only spaces and
+  control characters follow those, since GCC looks past a NUL there.
 - Only one mistake is reported: the first line that can't be read, or else a gear with an unknown
   joint or a circle. The check's summary goes to standard error.
