@@ -19,6 +19,9 @@ pub Misprint is Shown {
 const name_bytes = ascii_set_where(c => c is 'a'..='z' | 'A'..='Z' | '0'..='9' | '_')
 const number_bytes = ascii_set("0123456789.e+-")
 
+// GCC joins two lines even if these come between the backslash and the LF.
+const blank_bytes = ascii_set(" \t\u{b}\u{c}\u{0}")
+
 type Reader {
   input: Scanner,
   code: read Code,
@@ -29,9 +32,26 @@ type Reader {
 }
 
 pub fn confirm(header: Str, name: Str, robot: Robot, formulas: Formulas) {
+  confirm_line_ends(header)
   var reader = Reader { input: scan.new(header, scan.Comments { line: "//" }), code: formulas.code }
   reader.read_header(name, robot, formulas) catch e {
     fail Misprint { line: e.line, message: e.message }
+  }
+}
+
+// The scanner ends a comment at each LF and nowhere else, so a compiler has to do the same.
+fn confirm_line_ends(header: Str) {
+  var number = 0
+  for line in header.split('\n') {
+    number += 1
+    if line.has('\r') {
+      fail Misprint { line: number, message: "a CR would end it early" }
+    }
+
+    visible = line.trim_chars(blank_bytes)
+    if visible.ends_with("\\") or visible.ends_with("??/") {
+      fail Misprint { line: number, message: "C would join the next line to it" }
+    }
   }
 }
 

@@ -84,6 +84,19 @@ test "so is a slip in an axis or a spin" {
   expect verdict(oriented_arm(wrist), text => changed(text, from, to)) == message
 }
 
+test "a comment that would swallow the next line is refused" {
+  comment = each("// tip", "// radians")
+  ending = each("\\", "??/") + each("", " \t", "\u{0}", "\u{b}\u{c} \u{0}")
+  expect verdict(arm(wrist), text => changed(text, comment, comment + ending))
+    == "C would join the next line to it"
+  expect verdict(arm(wrist), text => changed(text, comment, "{comment}{ending}.")) == "accepted"
+}
+
+test "so is one whose end C would take as code" {
+  expect verdict(arm(wrist), text => changed(text, "// tip", "// tip\rreturn;"))
+    == "a CR would end it early"
+}
+
 test "no sign, bracket, digit or statement of the function can change unnoticed" (
   seed: u32,
   position: u16,
