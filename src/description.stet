@@ -1,5 +1,6 @@
 // Reads the text that describes a robot. README.md has the format.
 import scan { Scanner }
+import unicode
 import ./axes { Axis, Direction }
 import ./ratio { Ratio }
 import ./robot { Driver, Joint, JointId, Link, LinkId, Motion, Robot, Step }
@@ -30,7 +31,8 @@ type Reader {
 // A gear may name joints that come later, so its names are looked up at the end.
 data Gear { line: Int, drivers: List<(Text, Ratio)> }
 
-pub fn parse(text: Str) -> Robot {
+// With `keeps_comments`, each link and joint has the comment from its own line.
+pub fn parse(text: Str, keeps_comments: Bool = false) -> Robot {
   var reader = Reader {}
   for index, line in text.trim_prefix("\u{feff}").lines() {
     (statement, comment) = line.cut('#')
@@ -40,7 +42,8 @@ pub fn parse(text: Str) -> Robot {
 
     var input = scan.new(statement)
     if input.skip_to_token() is none { continue }
-    reader.read_statement(edit input, index + 1) catch e {
+    kept = if keeps_comments { comment_text(comment) } else { none }
+    reader.read_statement(edit input, index + 1, kept) catch e {
       fail Mistake { line: index + 1, message: e.message }
     }
   }
@@ -76,18 +79,24 @@ fn hidden_break(comment: Str) -> Text? {
   none
 }
 
+// A comment that's only white space is no comment.
+fn comment_text(after_sign: Str?) -> Text? {
+  text = unicode.trim(try after_sign)
+  if text.is_empty() { none } else { text }
+}
+
 pub fn is_name(word: Str) -> Bool {
   word.get(0) is some(first) and first.is_letter() and word.bytes.all(c => name_bytes.has(c))
 }
 
-fn Reader.read_statement(edit self, edit input: Scanner, line: Int) {
+fn Reader.read_statement(edit self, edit input: Scanner, line: Int, comment: Text?) {
   match input.eat_word(name_bytes) {
-    "link" => @read_link(edit input, is_tool: false)
-    "tool" => @read_link(edit input, is_tool: true)
+    "link" => @read_link(edit input, comment, is_tool: false)
+    "tool" => @read_link(edit input, comment, is_tool: true)
     "move" => @add_step(read_fixed_step(edit input, :slide), input)
     "turn" => @add_step(read_fixed_step(edit input, :turn), input)
-    "sliding" => @read_joint(edit input, :slide, "along")
-    "turning" => @read_joint(edit input, :turn, "about")
+    "sliding" => @read_joint(edit input, comment, :slide, "along")
+    "turning" => @read_joint(edit input, comment, :turn, "about")
     "gear" => @read_gear(edit input, line)
     else => fail input.error("expected link, tool, move, turn, sliding, turning or gear")
   }
@@ -95,7 +104,7 @@ fn Reader.read_statement(edit self, edit input: Scanner, line: Int) {
   if input.skip_to_token() is not none { fail input.error("expected the end of the line") }
 }
 
-fn Reader.read_link(edit self, edit input: Scanner, is_tool: Bool) {
+fn Reader.read_link(edit self, edit input: Scanner, comment: Text?, is_tool: Bool) {
   name = read_name(edit input)
   if name == "base" or @link_ids.has(name) { fail input.error("`{name}` is already a link") }
   read_keyword(edit input, "on")
@@ -111,16 +120,22 @@ fn Reader.read_link(edit self, edit input: Scanner, is_tool: Bool) {
     if not is_tool { fail input.error("only a tool can be `with orientation`") }
   }
 
-  @links.push(Link { name, parent, is_tool, wants_orientation })
+  @links.push(Link { name, parent, is_tool, wants_orientation, comment })
   @link_ids[name] = LinkId(@links.size - 1)
 }
 
-fn Reader.read_joint(edit self, edit input: Scanner, motion: Motion, preposition: Str) {
+fn Reader.read_joint(
+  edit self,
+  edit input: Scanner,
+  comment: Text?,
+  motion: Motion,
+  preposition: Str,
+) {
   name = read_name(edit input)
   if @joint_ids.has(name) { fail input.error("`{name}` is already a joint") }
   read_keyword(edit input, preposition)
   direction = read_direction(edit input)
-  @joints.push(Joint { name, motion })
+  @joints.push(Joint { name, motion, comment })
   id = JointId(@joints.size - 1)
   @joint_ids[name] = id
   @add_step(Step { motion, direction, amount: :joint(id) }, input)

@@ -84,6 +84,38 @@ test "a step is comment only if nothing that ends a line comes between it and th
   }
 }
 
+// Returns the comment that's kept from a tool's line that has this ending.
+fn kept_comment(ending: Str) -> Text? {
+  parse("tool t on base{ending}", keeps_comments: true).links[0].comment
+}
+
+test "a comment is all that follows the first #, less the white space at both ends" {
+  expect kept_comment("#\t±170°,  see drawing #12  \r\n") == "±170°,  see drawing #12"
+  expect kept_comment(" with orientation ## spare") == "# spare"
+  expect kept_comment(" #\u{a0}a\u{a0}b\u{3000}") == "a\u{a0}b"
+  expect kept_comment(each("", " #", " #  \t\r\n", " #\u{a0}", "\n# on its own line")) is none
+}
+
+test "a line break that ends a comment isn't kept with it" {
+  line_break = each("\r", "\u{b}", "\u{c}", "\u{85}", "\u{2028}", "\u{2029}")
+  expect kept_comment(" # the tip{line_break} \r\n") == "the tip"
+}
+
+test "a joint and a tool with one name each keep their own comment, and only if asked" {
+  text = """
+    tool a on base  # the tool
+      turning a about z  # the joint
+      move x 1  # a move
+      # a line of its own
+      sliding b along x
+    gear b = a  # a gear
+    """
+  robot = parse(text, keeps_comments: true)
+  expect robot.links[0].comment == "the tool"
+  expect robot.joints[0].comment == "the joint" and robot.joints[1].comment is none
+  expect parse(text) == parse(text.lines().map(line => line.cut('#').0).join("\n"))
+}
+
 const bad_lines: List<(Text, Text)> = [
   ("slide x 1", "expected link, tool, move, turn, sliding, turning or gear"),
   ("link t on base", "`t` is already a link"),

@@ -75,13 +75,14 @@ pub data Link {
   is_tool: Bool,
   wants_orientation: Bool = false,
   steps: List<Step> = [],
+  comment: Text? = none,
 }
 
 // Returns true if the link is on the base, or on one of the first `count` links.
 fn Link.is_on_one_of(self, count: Int) -> Bool { @parent.map(id => Int(id) < count) else true }
 
 // A geared joint's value is the sum of its drivers' values, each times its ratio.
-pub data Joint { name: Text, motion: Motion, drivers: List<Driver> = [] }
+pub data Joint { name: Text, motion: Motion, drivers: List<Driver> = [], comment: Text? = none }
 pub data Driver { joint: JointId, ratio: Ratio }
 
 pub fn Joint.is_geared(self) -> Bool { not @drivers.is_empty() }
