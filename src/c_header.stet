@@ -53,7 +53,7 @@ fn joints_struct(robot: Robot, name: Str) -> Text {
       :slide => "length"
     }
 
-    text.add("    double q_{joint.name};  // {unit}\n")
+    text.add("    double q_{joint.name};  // {unit}{comment_after(": ", joint.comment)}\n")
   }
 
   text + "};\n\n"
@@ -77,10 +77,16 @@ fn tools_struct(robot: Robot, formulas: Formulas, name: Str) -> Text {
   for tool in formulas.tools {
     text.add("    struct \{\n")
     for (field, _) in fields(robot, tool) { text.add("        double {field}[3];\n") }
-    text.add("    } tool_{tool.name};\n")
+    text.add("    } tool_{tool.name};{comment_after("  // ", tool.comment)}\n")
   }
 
   text + "};\n"
+}
+
+// Returns the end of a line that carries a comment from the description, or "" if there's none.
+fn comment_after(separator: Str, comment: Text?) -> Text {
+  text = comment else return ""
+  "{separator}{text}"
 }
 
 // Returns a tool's vectors in the order that they're printed, each with its field's name.
@@ -111,7 +117,7 @@ fn body(robot: Robot, formulas: Formulas) -> Text {
 
   for at, tool in formulas.tools {
     if at > 0 { printer.body.add("\n") }
-    printer.body.add("    // {tool.name}\n")
+    printer.body.add("    // {tool.name}{comment_after(": ", tool.comment)}\n")
     for line in tool.lines() { printer.compute_through(line) }
     for (field, vector) in fields(robot, tool) {
       printer.assign("tool_{tool.name}.{field}", vector)

@@ -16,6 +16,7 @@ pub data Formulas { code: Code, tools: List<ToolFormulas> }
 
 pub data ToolFormulas {
   name: Text,
+  comment: Text? = none,
   position: [Output; 3],
   rates: List<Rate>,
   orientation: OrientationFormulas? = none,
@@ -190,6 +191,7 @@ fn ToolFormulas.renumbered(self, moved: Map<Size, Size>) -> ToolFormulas {
 
   ToolFormulas {
     name: @name,
+    comment: @comment,
     position: renumber(@position, moved),
     rates: renumber_rates(@rates, moved),
     orientation: @orientation.map(orientation => orientation.renumbered(moved)),
@@ -271,9 +273,10 @@ fn derive_tool(
     joints.has(joint) == linear.moves(joint, tool.chain, joint_values)
   }
 
-  if not tool.wants_orientation { return ToolFormulas { name: tool.name, position, rates } }
+  (name, comment) = (tool.name, tool.comment)
+  if not tool.wants_orientation { return ToolFormulas { name, comment, position, rates } }
   orientation = derive_orientation(edit code, simplified, rotations, joints)
-  ToolFormulas { name: tool.name, position, rates, orientation }
+  ToolFormulas { name, comment, position, rates, orientation }
 }
 
 fn rotation_by_frame(edit code: Code, edit known: Rotations, chain: [Frame]) -> List<Rotation> {

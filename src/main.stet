@@ -15,6 +15,7 @@ data Options {
   file: cli.FileOrDash?,
   name: Name = "arm",                // what the C function's and structs' names start with
   samples: check.SampleCount = 100,  // how many poses to check the formulas at
+  comments: Bool,                    // copy the comments on joints and tools into the header
 }
 
 Options is cli.Cli {
@@ -35,7 +36,7 @@ fn run(options: Options) {
 
   // They're for the robot that was described.
   claim before c_header.print(printed_robot, _, _) {
-    any description.parse(text) returned parsed {
+    any description.parse(text, _) returned parsed {
       parsed == printed_robot and read_description returned text
     }
   }
@@ -56,7 +57,7 @@ fn run(options: Options) {
   claim if succeeds { io.write_stdout.calls.size == 1 }
   claim never uses Stdout except [io.write_stdout]
 
-  robot = description.parse(read_description(options.file))
+  robot = description.parse(read_description(options.file), keeps_comments: options.comments)
   derived = formulas.derive(robot)
   worst_error = check.verify(robot, derived, options.samples)
   header = c_header.print(robot, derived, options.name)

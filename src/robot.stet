@@ -101,7 +101,7 @@ pub type Motion = turn | slide
 pub type Amount = fixed(Ratio) | joint(JointId)
 
 // A tool's chain has every step from the base to the tool.
-pub data Tool { name: Text, chain: List<Step>, wants_orientation: Bool }
+pub data Tool { name: Text, chain: List<Step>, wants_orientation: Bool, comment: Text? }
 
 // The steps from the base to a link's end: those to its parent's end, and then its own.
 pub spec fn Robot.steps_to(self, at: Int) -> [Step] {
@@ -141,6 +141,7 @@ pub fn Robot.tools(self) -> List<Tool> {
         name: link.name,
         chain: @chain(at),
         wants_orientation: link.wants_orientation,
+        comment: link.comment,
       })
     }
   }
