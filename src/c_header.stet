@@ -11,6 +11,8 @@ import ./robot { Robot }
 // A piece that's used once is written where it's used, unless it's longer than this.
 const max_inline_width = 40
 
+const invisible_bytes = ascii_set_where(c => c <= ' ' or c == 0x7f)
+
 type Form = atom | product | sum
 type Expression { text: Text, form: Form }
 
@@ -86,7 +88,14 @@ fn tools_struct(robot: Robot, formulas: Formulas, name: Str) -> Text {
 // Returns the end of a line that carries a comment from the description, or "" if there's none.
 fn comment_after(separator: Str, comment: Text?) -> Text {
   text = comment else return ""
-  "{separator}{text}"
+  if would_join_next_line(text) { "{separator}{text} //" } else { "{separator}{text}" }
+}
+
+// C joins the next line to one that ends in a backslash, even in a comment, and C99 also spells
+// that ??/. Compilers differ in which invisible characters they look past to find one.
+fn would_join_next_line(comment: Str) -> Bool {
+  visible = comment.trim_chars(invisible_bytes)
+  visible.ends_with("\\") or visible.ends_with("??/")
 }
 
 // Returns a tool's vectors in the order that they're printed, each with its field's name.

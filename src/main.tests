@@ -775,3 +775,22 @@ test "a comment still can't finish a step, and --comments takes no value" with s
       is CommandResult { exit_code: 2, stdout: "", .. }
   })
 }
+
+test "a comment that ends in a backslash doesn't swallow the header's next line" with scenarios {
+  comment = each(`see D:\drawings\`, `\`, `\\`, "really??/", "\\\u{0}", "??/ \u{0}\t\u{0}")
+  robot = "tool t on base # {comment} \r\nturning a about z # {comment}\nmove x 1"
+  with_tool(() => {
+    header = run_command("--comments", input: robot).stdout
+    expect header.contains("    double q_a;  // radians: {comment} //\n")
+    expect header.contains("    } tool_t;  // {comment} //\n")
+    expect header.contains("    // t: {comment} //\n")
+  })
+}
+
+test "nothing is added to a comment that C leaves alone" with scenarios {
+  comment = each(`D:\drawings\a.pdf`, "a ??/ b", "why?/", "why??", "/* a", "*/ a //", "a\u{0}")
+  with_tool(() => {
+    expect run_command("--comments", input: "tool t on base # {comment}").stdout
+      .contains("    // t: {comment}\n")
+  })
+}

@@ -15,12 +15,15 @@ import sys
 from fractions import Fraction
 
 ROBOT_COUNT = 150
+COMMENTED_COUNT = 50
 AXES = ["x", "y", "z", "-x", "-y", "-z"]
 LENGTHS = ["0", "1", "-1", "0.1", "0.2", "-0.3", "2/3", "25e-3"]
 ANGLES = ["90", "-90", "180", "270", "30", "-60", "45", "0.01", "360/7"]
 RATIOS = ["1", "-1", "-1", "2", "-1/3", "0.68"]
 # Keywords, macros and the printed code's own names make legal joint names too.
 NAMES = ["double", "NAN", "in", "out", "sin", "t1", "s1", "linux"] + [f"j{n}" for n in range(60)]
+# Most of these mean something to C, which has to take them all as comment.
+COMMENTS = ["±170°", "D:\\drawings\\", "really??/", "\\ \0", "??/\0", "/* a", "*/ b", '"', "#error"]
 
 
 class Robot:
@@ -138,9 +141,14 @@ def calls_for(robot, name, header, rng):
 
 
 def run(*command, text=""):
-    result = subprocess.run(command, input=text, capture_output=True, text=True)
+    result = subprocess.run(command, input=text, capture_output=True, encoding="utf-8")
     assert result.returncode == 0, f"{result.stderr}\n{text}"
     return result.stdout
+
+
+def header_with_comments(robot, name, rng):
+    text = "".join(f"{line}  # {rng.choice(COMMENTS)}\n" for line in robot.text.splitlines())
+    return run(os.environ["PROGRAM"], "--name", name, "--comments", text=text)
 
 
 def main():
@@ -151,9 +159,12 @@ def main():
 
     rng = random.Random(1)
     headers, calls, expected = "", "", []
-    for number in range(ROBOT_COUNT):
+    for number in range(ROBOT_COUNT + COMMENTED_COUNT):
         robot, name = Robot(rng), f"robot{number}"
-        header = run(os.environ["PROGRAM"], "--name", name, text=robot.text)
+        if number < ROBOT_COUNT:
+            header = run(os.environ["PROGRAM"], "--name", name, text=robot.text)
+        else:
+            header = header_with_comments(robot, name, rng)
         trigonometry = re.findall(r"\b(?:sin|cos)\(.*", header)
         assert len(trigonometry) == len(set(trigonometry)), header
         headers += header
@@ -161,7 +172,7 @@ def main():
             calls += call
             expected += vectors
 
-    with open("robots.c", "w") as source:
+    with open("robots.c", "w", encoding="utf-8") as source:
         source.write(headers + "#include <stdio.h>\n")
         source.write('static void show(double *v) { printf("%a %a %a\\n", v[0], v[1], v[2]); }\n')
         source.write(f"int main(void) {{\n{calls}}}\n")
