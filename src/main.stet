@@ -24,7 +24,20 @@ Options is cli.Cli {
 
 // A byte that isn't UTF-8 is harmless in a comment, and is refused anywhere else.
 fn read_description(file: cli.FileOrDash?) -> Text {
-  io.reader_or_stdin(file?.path()).read_all().utf8_lossy()
+  decode(io.reader_or_stdin(file?.path()).read_all())
+}
+
+// Each byte that isn't UTF-8 becomes U+FFFD, where `utf8_lossy` may give one for up to three.
+fn decode(bytes: [u8]) -> Text {
+  if bytes.utf8() is some(valid) { return valid }
+  var text = "", at = 0
+  while at < bytes.size {
+    (character, size) = bytes.decode_char(at) else ('\u{fffd}', 1)
+    text.push_char(character)
+    at += size
+  }
+
+  text
 }
 
 fn run(options: Options) {

@@ -119,7 +119,7 @@ test "a damaged description causes no panic or hang" (position: u16, new_byte: u
   index = Int(position) % input.size
   if new_byte is some(byte) { input[index] = byte } else { input.truncate(index) }
   tasks.isolated(limits: tasks.Limits { cpu: :total(1s), memory: 1 << 28 }, () => {
-    robot = description.parse(input.utf8_lossy()) catch _ { return }
+    robot = description.parse(decode(input)) catch _ { return }
     _ = c_header.print(robot, formulas.derive(robot), "arm")
   })
 }
@@ -792,5 +792,20 @@ test "nothing is added to a comment that C leaves alone" with scenarios {
   with_tool(() => {
     expect run_command("--comments", input: "tool t on base # {comment}").stdout
       .contains("    // t: {comment}\n")
+  })
+}
+
+test "each byte that isn't UTF-8 becomes U+FFFD in a comment, and is refused elsewhere"
+    with scenarios {
+  // This is "é°" in Latin-1, which is also two thirds of a character in UTF-8.
+  latin: List<u8> = [0xe9, 0xb0]
+  with_tool(() => {
+    write_file("a.robot", concat(["tool t on base # 30", latin[1..], ", ±", latin, " 😀", latin]))
+    expect run_command("--comments a.robot").stdout
+      .contains("    // t: 30\u{fffd}, ±\u{fffd}\u{fffd} 😀\u{fffd}\u{fffd}\n")
+
+    write_file("b.robot", concat(["tool t on base", latin]))
+    expect run_command("--comments b.robot")
+      == CommandResult { exit_code: 1, stderr: "jointgen: line 1: expected the end of the line\n" }
   })
 }
