@@ -1,6 +1,8 @@
 import crc
+import random
+import ./c_reader
 import ./description
-import ./examples { arm, random_description }
+import ./examples { arm, random_description, with_orientation }
 
 fn printed(steps: Str) -> Text {
   robot = arm(steps)
@@ -90,4 +92,75 @@ test "no choice of names makes the include guard a word of the code" {
       end = part.cut('_').1
     }
   }
+}
+
+fn header_of(text: Str, keeps_comments: Bool) -> Text {
+  robot = description.parse(text, keeps_comments)
+  print(robot, formulas.derive(robot), "arm")
+}
+
+// A plain model of --comments, which goes by the words of a description's line.
+fn with_comment(header: Str, statement: Str, comment: Str) -> Text {
+  match statement.words().list() {
+    ["turning", name, ..] =>
+      header.replace(" q_{name};  // radians\n", " q_{name};  // radians: {comment}\n")
+    ["sliding", name, ..] =>
+      header.replace(" q_{name};  // length\n", " q_{name};  // length: {comment}\n")
+    ["tool", name, ..] => header
+      .replace("} tool_{name};\n", "} tool_{name};  // {comment}\n")
+      .replace("\n    // {name}\n", "\n    // {name}: {comment}\n")
+    else => header
+  }
+}
+
+test "each comment lands beside its own joint or tool, and nothing else changes" (seed: u32) {
+  var rng = random.stream(seed, 3)
+
+  // This gives the links and tools the same names as the joints.
+  bare = with_orientation(random_description(seed), _ => rng.chance(0.5)).replace(" l", " j")
+  plain = header_of(bare, keeps_comments: false)
+  var text = "", expected = plain
+  for number, line in bare.lines() {
+    if rng.chance(0.2) { text.add("# above line {number}\n") }
+    text.add(line)
+    if rng.chance(0.6) {
+      text.add("  # on line {number}")
+      expected = with_comment(expected, line, "on line {number}")
+    }
+
+    text.add("\n")
+  }
+
+  expect header_of(text, keeps_comments: true) == expected
+  expect header_of(text, keeps_comments: false) == plain
+}
+
+const awkward_pieces: List<Text> = [
+  "\\",
+  "?",
+  "??/",
+  "/",
+  "*",
+  "#",
+  "a",
+  "°",
+  " ",
+  "\t",
+  "\r",
+  "\u{0}",
+  "\u{c}",
+  "\u{a0}",
+  "\u{2028}",
+]
+
+test "whatever a comment holds, the header reads back as the formulas" (choices: List<u8>) {
+  comment = choices.map(choice => awkward_pieces[Int(choice) % awkward_pieces.size]).join("")
+  text = "tool t on base #{comment}\nturning a about z #{comment}\nmove x 1"
+  robot = description.parse(text, keeps_comments: true) catch mistake {
+    expect mistake.message.starts_with("a line has to end with LF")
+    return
+  }
+
+  derived = formulas.derive(robot)
+  expect c_reader.confirm(print(robot, derived, "arm"), "arm", robot, derived) succeeds
 }

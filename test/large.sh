@@ -43,3 +43,16 @@ awk 'BEGIN {
   for (i = 1; i < 1000; i++) print "gear j" i " = 0.68 * j" i - 1
 }' | "$PROGRAM" > train.h
 test "$(grep -c 'double per_' train.h)" = 1
+
+# Each of many joints and tools gets its own comment, and one of 10 MB stays on its line.
+{
+  printf 'tool long on base # '
+  head -c 10000000 /dev/zero | tr '\0' a
+  awk 'BEGIN {
+    for (i = 0; i < 2000; i++) print "\ntool t" i " on base # tool " i "\nsliding j" i " along x # joint " i
+  }'
+} | "$PROGRAM" --comments > commented.h
+test "$(grep -c '^    double q_j\([0-9]*\);  // length: joint \1$' commented.h)" = 2000
+test "$(grep -c '^    } tool_t\([0-9]*\);  // tool \1$' commented.h)" = 2000
+test "$(grep -c '^    // t\([0-9]*\): tool \1$' commented.h)" = 2000
+test "$(grep '^    // long: ' commented.h | wc -c)" = 10000014
