@@ -45,6 +45,9 @@ pub fn derive(robot: Robot) -> Formulas {
   // Just the tools that ask get axes and spins, with a spin for each rate, in the same order.
   claim every at, tool in robot.tools() { result.tools[at].is_oriented_as(tool) }
 
+  // A comment stays with its own tool's name.
+  claim every at, tool in robot.tools() { result.tools[at].is_labeled_as(tool) }
+
   // Across all the tools, no base angle has its sine and cosine derived twice, and there's no other
   // way to get one.
   claim before algebra.of_varying_angle(_, base) {
@@ -64,6 +67,7 @@ pub fn derive(robot: Robot) -> Formulas {
     }
 
     invariant every done in 0..at { formulas.tools[done].is_oriented_as(tools[done]) }
+    invariant every done in 0..at { formulas.tools[done].is_labeled_as(tools[done]) }
     invariant every algebra.of_varying_angle(_, base) returned _ { known.by_base.has(base) }
 
     drafted = derive_tool(edit draft, edit known, tool, joint_values)
@@ -89,6 +93,10 @@ spec fn ToolFormulas.has_just_joints_of(
 spec fn ToolFormulas.is_oriented_as(self, tool: Tool) -> Bool {
   orientation = @orientation else return not tool.wants_orientation
   tool.wants_orientation and have_same_joints(orientation.spins, @rates)
+}
+
+spec fn ToolFormulas.is_labeled_as(self, tool: Tool) -> Bool {
+  @name == tool.name and @comment == tool.comment
 }
 
 spec fn have_same_joints(a: [Rate], b: [Rate]) -> Bool {
@@ -180,6 +188,7 @@ fn lines_of_rates(rates: [Rate]) -> List<Size> {
 }
 
 fn ToolFormulas.renumbered(self, moved: Map<Size, Size>) -> ToolFormulas {
+  claim result.name == @name and result.comment == @comment
   claim is_renumbered(@position, result.position, moved)
   claim are_renumbered(@rates, result.rates, moved)
   claim (result.orientation is none) == (@orientation is none)
@@ -241,6 +250,7 @@ fn derive_tool(
   claim known.are_in(code)
   claim result.has_just_joints_of(tool, joint_values, code)
   claim result.is_oriented_as(tool)
+  claim result.is_labeled_as(tool)
 
   // Right angles take no arithmetic, so they can't round anything.
   claim if frames.has_only_right_angles(tool.chain) and not frames.has_turning_joint(tool.chain) {

@@ -47,10 +47,13 @@ fn run(options: Options) {
     check.verify(checked_robot, checked, options.samples) returned _
   }
 
-  // They're for the robot that was described.
+  // They're for the robot that was described, which is read with its comments just if that was
+  // asked.
   claim before c_header.print(printed_robot, _, _) {
-    any description.parse(text, _) returned parsed {
-      parsed == printed_robot and read_description returned text
+    any description.parse(text, keeps_comments) returned parsed {
+      parsed == printed_robot
+        and keeps_comments == options.comments
+        and read_description returned text
     }
   }
 

@@ -123,6 +123,7 @@ pub fn Robot.tools(self) -> List<Tool> {
     result[at].name == @links[link].name
       and result[at].chain == @steps_to(link)
       and result[at].wants_orientation == @links[link].wants_orientation
+      and result[at].comment == @links[link].comment
   }
 
   var tools = List<Tool>()
@@ -134,6 +135,7 @@ pub fn Robot.tools(self) -> List<Tool> {
       tools[i].name == @links[earlier].name
         and tools[i].chain == @steps_to(earlier)
         and tools[i].wants_orientation == @links[earlier].wants_orientation
+        and tools[i].comment == @links[earlier].comment
     }
 
     if link.is_tool {
