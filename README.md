@@ -9,9 +9,10 @@ Build it with `stet build`, which writes tmp/main, and then:
 
     tmp/main examples/surgical.robot > arm.h
 
-With no file, it reads standard input. `--name NAME` replaces `arm` in the C names, and
-`--samples N` checks N poses in place of 100. It exits with 1 for a mistake in the description, 2 for
-a wrong option or a failure to read or write, and 3 if the formulas or their C fail the check.
+With no file, it reads standard input. `--name NAME` replaces `arm` in the C names, `--samples N`
+checks N poses in place of 100, and `--comments` copies your comments on joints and tools into the
+header. It exits with 1 for a mistake in the description, 2 for a wrong option or a failure to read
+or write, and 3 if the formulas or their C fail the check.
 
 ## Describing a robot
 
@@ -79,6 +80,25 @@ at 2 radians a second and the elbow at -0.5:
 Without gears, this adds at most 20 multiplications, additions and subtractions for each turning
 joint in the tool's chain, and 20 for each fixed turn there that isn't a multiple of 90 degrees.
 
+## Your comments in the header
+
+With `--comments`, the comment at the end of a `sliding`, `turning` or `tool` line is copied into the
+header. For this robot:
+
+    tool jaw on base  # Large needle driver
+      turning yaw about z  # 0 faces the table
+
+`tmp/main --comments jaw.robot` puts them on the joint's field, at the end of the tool's struct, and
+above the tool's formulas:
+
+    double q_yaw;  // radians: 0 faces the table
+    } tool_jaw;  // Large needle driver
+    // jaw: Large needle driver
+
+A geared joint has no field, so its comment isn't printed. Nor are those on other lines. The text is
+copied as it's written, less the white space at its ends. If it ends in `\` or `??/`, then ` //` is
+added, since C would otherwise take the header's next line as comment too.
+
 ## How sure it is
 
 **Proved,** for runs that finish. The proofs take the claims of Stet's own libraries as given.
@@ -111,14 +131,18 @@ joint in the tool's chain, and 20 for each fixed turn there that isn't a multipl
 - **No outside joints.** A tool's formulas, including its axes and spins, read no joint unless it's
   in the tool's chain, or drives one that is by ratios that don't cancel. The tool has a rate for
   just those joints, leaving out any that are geared.
+- **A tool keeps its own comment.** Each tool's formulas have the name and the comment that were read
+  for that tool. Reading comments from their lines, and printing them, are only tested, as is all
+  that happens to a joint's.
 - **Exact arithmetic.** Fractions, and sums of joints, are added, negated and scaled exactly. Each has
   one form (lowest terms, joints in order, no zero factor), so equal ones are always seen as equal.
 
 **Checked on every run**
 - The formulas agree with the matrices at the samples, and use no outside joint, as above.
 - The C, parsed by C's rules, does exactly the formulas' operations in their order. It sets each
-  field once, defines each name once and before its use, and takes no sine or cosine twice. The
-  reader that checks this is only tested.
+  field once, defines each name once and before its use, and takes no sine or cosine twice. No
+  comment runs on into the next line, or ends before its own line does. The reader that checks this
+  is only tested.
 - Each link's parent comes before it, and each derived line uses only earlier lines.
 
 **Only tested**
@@ -126,11 +150,13 @@ joint in the tool's chain, and 20 for each fixed turn there that isn't a multipl
   combined, and that right formulas pass the checks.
 - That orientation stays within its 20 operations for each turn, and that a description that doesn't
   ask for it gives the same code as before there was a way to ask.
+- That each comment is printed beside its own joint or tool, and that without `--comments` the header
+  is what it was before there was such an option.
 - That a description and its numbers are read as they're written, and that mistakes are refused with
   their lines. The check can't see a misreading, so generated robots are written out and read again.
 - That no name clashes with the include guard, and that a real compiler reads the C in the same way.
-  test/compiled.py compiles it for 150 random robots, and compares its results with an independent
-  reference. It skips itself if there's no `cc`.
+  test/compiled.py compiles it for 200 random robots, 50 of them with awkward comments, and compares
+  its results with an independent reference. It skips itself if there's no `cc`.
 
 The code grows with a chain's length times the number of joints that move it. A chain of 100 free
 joints gives 10,000 lines at once, and one of 1,000 gives a million, in 3 seconds and 550 MB, with
