@@ -102,40 +102,48 @@ added, since C would otherwise take the header's next line as comment too.
 ## How sure it is
 
 **Proved,** for runs that finish. The proofs take the claims of Stet's own libraries as given.
-- **Only checked code is printed.** Standard output gets nothing but one header, for the robot that
-  was read, after its formulas have passed the check and that same text has been read back.
-- **What passing means.** The formulas are for the robot's own tools. At every sample, each tool's
-  position and velocity are finite and match the matrices, to a billionth of how far and how fast it
-  could go if none of its steps canceled. A smaller error passes, so the check says little about an
-  input that hardly moves the tool within pi of zero, such as one in fine encoder counts. Choosing
-  the samples, working out those two limits, evaluating the formulas and multiplying the matrices
-  are only tested.
-- **What passing means for orientation.** Just the tools that ask have axes and spins, with a spin
-  for each rate, in the same order. At every sample, each entry of an axis is within a billionth of
-  the matrices'. Each spin is compared by itself, to a billionth of how fast its joint could turn
-  the tool if none of the turns canceled. Working out that limit, getting axes and spins from the
-  matrices, and adding up the latter by the gears' ratios are only tested.
-- **Chains and gears,** which the formulas and the matrices share. Every tool is listed, with exactly
-  the steps from the base to its end. Each geared joint is the sum of its drivers times their
-  ratios: exactly in the formulas, and in doubles in the samples.
-- **Right angles are exact.** However parallel turns add up, what's left to take a sine of is never
-  a fixed multiple of 90 degrees. If all of a chain's fixed turns are right angles, no fixed angle is
+
+About the check:
+- **Only checked code is printed.** A header is printed only for the robot that was read, after its
+  formulas have passed the check and its text has been read back. That run writes nothing else to
+  standard output.
+- **Positions and velocities pass only if they match the matrices** at every sample, for every tool.
+  They have to be finite, and right to a billionth of how far and how fast the tool could go if none
+  of its steps canceled. A smaller error passes, so the check says little about an input that hardly
+  moves the tool within pi of zero, such as one in fine encoder counts.
+- **Axes and spins have to match too.** Each entry of an axis has to be right to a billionth, and each
+  spin to a billionth of how fast its joint could turn the tool if none of the turns canceled.
+
+The numbers that the check compares are only tested. That covers choosing the samples, evaluating the
+formulas, getting the expected values from the matrices, and working out how far and how fast a tool
+could go.
+
+About the formulas, before they're written as C:
+- **No outside joints.** A tool's formulas use a joint only if it's in the tool's chain, or drives one
+  that is by ratios that don't cancel. The tool has a rate for just those joints, leaving out any
+  that are geared.
+- **Just the tools that ask have axes and spins,** with a spin for each rate, in the same order.
+- **Each sine and cosine is derived once,** across all tools. Angles with a joint in them share one
+  sine and one cosine if they're equal or opposite, give or take right angles. An operation on the
+  same values, in the same order, is also derived once. That the C repeats no sine or cosine is
+  checked on every run, and that it repeats nothing else is only tested.
+- **Deriving the formulas never mixes up tools' comments.** Reading comments and printing them are
+  only tested, as is all that happens to a joint's.
+
+About a tool's chain, which is simplified in exact fractions before the formulas are derived:
+- **Every tool gets its whole chain,** with exactly the steps from the base to its end.
+- **Lengths, angles and ratios are added and scaled exactly,** and equal sums are always seen as equal.
+- **A geared joint is the sum of its drivers times their ratios.** That's proved of the samples too,
+  where the sum is in doubles.
+- **Right angles leave nothing to round.** However parallel turns add up, no turn is left that's a
+  fixed multiple of 90 degrees. If all of a chain's fixed turns are right angles, no fixed angle is
   left at all. If it has no turning joint either, its position is the exact sum of its moves, each
-  along the axis that the rotation formula gives, its own axes lie exactly where that formula puts
-  them, and nothing is multiplied by a rotation. For other chains, which axis each step ends up on
-  is checked at the samples. Writing the exact numbers and directions as doubles is only tested.
-- **Each sine and cosine is derived once.** Angles with a joint in them that are equal or opposite,
-  give or take right angles, get the same sine and cosine, across all tools and all their vectors.
-  No two lines do the same operation on the same operands. That copying the needed lines out of the
-  draft keeps them shared is only tested.
-- **No outside joints.** A tool's formulas, including its axes and spins, read no joint unless it's
-  in the tool's chain, or drives one that is by ratios that don't cancel. The tool has a rate for
-  just those joints, leaving out any that are geared.
-- **A tool keeps its own comment.** Each tool's formulas have the name and the comment that were read
-  for that tool. Reading comments from their lines, and printing them, are only tested, as is all
-  that happens to a joint's.
-- **Exact arithmetic.** Fractions, and sums of joints, are added, negated and scaled exactly. Each has
-  one form (lowest terms, joints in order, no zero factor), so equal ones are always seen as equal.
+  along the right axis, and its own axes point exactly the right way.
+
+Exactness ends there. The formulas hold doubles, so a ratio of 1/3 is rounded, and terms that cancel
+only across different angles may leave 1e-16 in place of a zero. Two things aren't proved, but are
+checked at the samples: that the formulas follow the simplified chain, and that each step points the
+right way in a chain with a turning joint or a fixed turn that isn't a right angle.
 
 **Checked on every run**
 - The formulas agree with the matrices at the samples, and use no outside joint, as above.
