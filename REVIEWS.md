@@ -35,3 +35,49 @@ None of these breaks a written rule. Lines of a description are separated by `;`
    on a line of its own. The same characters in the middle of a comment are refused.
 6. **Two kinds of comment need care.** One that ends in `\` or `??/` gets ` //` added, which is NOTES.md's
    open question. I'd keep that. One with an unpaired U+202E is copied, and GCC then warns.
+
+## 2027-01-09, at aeadb3a: one small bug, and no wrong formula
+
+### The bug: right formulas are refused well before NOTES.md says that they may be
+The input is a snake of 41 segments, whose bend is set by its first three joints:
+
+    python3 -c "
+    print('tool t on base with orientation')
+    for i in range(41):
+      print(f'turning j{i} about z\nmove x 0.01')
+      if i > 2: print(f'gear j{i} = 3 * j{i-1} - 3 * j{i-2} + j{i-3}')" | tmp/main
+
+- **The right answer** is a header. NOTES.md says that refusals start at 100 joints geared in this way.
+  The formulas are right: with each joint geared straight to `j0`, `j1` and `j2`, the same robot passes,
+  and its header is byte for byte what this one gives with `--samples 1`.
+- **The program** prints no code, and exits with 3: "the x_axis of `t` is [0.9695989186983835,
+  0.2446996870838322, 0] by the formulas, but [0.9695989184337275, 0.24469968813250986, 0] by the matrices".
+- Without `with orientation` this robot passes, and the first refusal is at 74 joints.
+- NOTES.md says that gearing straight to the inputs avoids it. With orientation, that's refused too at
+  159 joints, where no ratio is over 25,000. Joint i is then
+  `(i-1)(i-2)/2 * j0 - i(i-2) * j1 + i(i-1)/2 * j2`.
+
+It's small, since it takes an unusual robot, and the program says that it failed.
+
+### What I tried, where the last review didn't
+- **5,000 random robots against older builds,** from before `--comments` and from before orientation
+  (rules 8 and 11). Every byte was the same.
+- **190,000 damaged descriptions against a grammar of my own:** characters added, lost and changed, lines
+  swapped and repeated, files cut short, and gear circles. Each mistake was refused with the right
+  line, and each legal one gave the header of its plain spelling. Three had an angle of over a
+  billion degrees, and exited with 3, as NOTES.md allows.
+- **A search for the costliest orientation** (rule 9), over 20,000 chains, some shared with a second tool.
+  The worst took 17.5 operations for each turn.
+- **A search for zeros that aren't printed as 0.0,** over 53,000 chains. It found only the known
+  residue, after two turns of 45 degrees.
+- **Every Unicode character but the line breaks, in a comment,** at its start, in its middle and after
+  a last `\`. Each was copied as NOTES.md says, and GCC kept every field.
+- A UR5 from its Denavit-Hartenberg table, numbers that overflow and underflow, 4,000 turns of 45
+  degrees, UTF-16, closed and nonblocking streams, a limit on the output's size, and a million samples.
+
+### For the owner to decide
+The six items above still stand. One more breaks no written rule:
+1. **A tool on every segment of a snake makes very large code.** It grows with the cube of the length,
+   where the joints' axes cross. 30 segments give 11,000 lines, which `gcc -O2` compiles in 9 seconds,
+   and 50 give 47,000 lines and take it 88 seconds. 200 give a header of 177 MB. README.md's figures
+   for size are for one tool.
