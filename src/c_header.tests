@@ -99,6 +99,19 @@ fn header_of(text: Str, keeps_comments: Bool) -> Text {
   print(robot, formulas.derive(robot), "arm")
 }
 
+// C skips a header whose guard it has seen, which is only harmless if it has seen that very header.
+test "two headers have the same guard just if they're the same" (seed: u32, place: u8) {
+  text = random_description(seed)
+  var lines = text.lines().map(line => "{line}")
+  at = Int(place) % lines.size
+  lines[at].add(each("\nmove x 1e-15", "\nturn y 1", "\nsliding new along z", " # a note", "\n"))
+  first = header_of(text, keeps_comments: true)
+  for other in [lines.join("\n"), with_orientation(text, _ => true), random_description(~seed)] {
+    second = header_of(other, keeps_comments: true)
+    expect (guard_of(first) == guard_of(second)) == (first == second)
+  }
+}
+
 // A plain model of --comments, which goes by the words of a description's line.
 fn with_comment(header: Str, statement: Str, comment: Str) -> Text {
   match statement.words().list() {
