@@ -1,10 +1,8 @@
 # Notes
 
 ## Open questions about the spec
-- What should `--comments` do with a comment that ends in `\`, or in `??/`, which is C99's other way
-  to write one? Copied exactly, it would make C take the header's next line as comment too, and lose
-  a field or a formula. Rule 2 forbids that, so for now the whole text is copied, and ` //` is added
-  after it. The other choice is to refuse the line.
+- Is a CRC-32 enough for rule 12? Two different headers with one name get the same guard about once
+  in 4 billion pairs, and C then skips the second. The guard's form leaves no room for more digits.
 
 ## Rules that must always hold
 1. The formulas put each tool where plain matrix multiplication puts it, and give each joint the
@@ -18,12 +16,14 @@
 7. A tool's axes are where plain matrix multiplication puts them, and each spin is how that joint
    really turns them, counting its gears. Rules 2 to 5 hold for axes and spins too.
 8. A description that doesn't ask for orientation gives exactly the code that it gave before there
-   was a way to ask, apart from any comments that `--comments` copies.
+   was a way to ask, apart from the include guard and any comments that `--comments` copies.
 9. Without gears, a tool's orientation adds at most 20 multiplications, additions and subtractions
    for each turning joint in its chain, and 20 for each fixed turn there that isn't a multiple of 90
    degrees. A change of sign isn't counted.
 10. A comment is only ever printed beside the joint or tool whose line it's on.
-11. Without `--comments`, the header is exactly what it was before there was such an option.
+11. Without `--comments`, the header is exactly what it was before there was such an option, apart
+    from the include guard.
+12. One robot's header never silently stands in for another's.
 
 ## Other rules that a user would notice
 - The printed language is C.
@@ -55,8 +55,6 @@
 - A fixed turn that isn't a right angle becomes part of a parallel joint's angle, or else two rounded
   numbers.
 - Sample poses and speeds are the same on every run, with each input within pi of zero.
-- The include guard is `JOINTGEN_NAME_H`. Two robots in one C file each need their own `--name`, or
-  the compiler skips the second header.
 - A robot with no joints gets a function that takes only `out`.
 - Lines end with LF or CR LF. Any other line break in the middle of a comment is a mistake: a lone CR,
   a vertical tab, a form feed, U+0085, U+2028 or U+2029.

@@ -56,6 +56,11 @@ For the robot above, this prints the tip's x, and how fast its y changes with th
 The header is C99, and links with `-lm`. A tool's velocity is the sum of its `per_` vectors, each
 times that joint's speed.
 
+The include guard is `JOINTGEN_NAME_XXXXXXXX_H`. Its eight upper-case hexadecimal digits are the CRC-32,
+as in zip, of every byte after the `#define` line, comments included. So including the same header
+twice is harmless, but a stale one and a fresh one don't compile together. To use two robots in one
+C file, give each its own `--name`.
+
 ## Which way a tool points
 
 End a tool's line in `with orientation`. That applies to this tool alone, and not to tools on it.
@@ -149,17 +154,19 @@ right way in a chain with a turning joint or a fixed turn that isn't a right ang
 - The formulas agree with the matrices at the samples, and use no outside joint, as above.
 - The C, parsed by C's rules, does exactly the formulas' operations in their order. It sets each
   field once, defines each name once and before its use, and takes no sine or cosine twice. No
-  comment runs on into the next line, or ends before its own line does. The reader that checks this
-  is only tested.
+  comment runs on into the next line, or ends before its own line does. The include guard has the
+  checksum of all that follows it. The reader that checks this is only tested.
 - Each link's parent comes before it, and each derived line uses only earlier lines.
 
 **Only tested**
 - That the formulas are right at other poses, that zero terms are dropped and parallel turns
   combined, and that right formulas pass the checks.
 - That orientation stays within its 20 operations for each turn, and that a description that doesn't
-  ask for it gives the same code as before there was a way to ask.
+  ask for it gives the same code as before there was a way to ask, apart from the include guard.
 - That each comment is printed beside its own joint or tool, and that without `--comments` the header
-  is what it was before there was such an option.
+  is what it was before there was such an option, apart from the include guard.
+- That different headers get different guards, and that a compiler refuses the two together. A CRC-32
+  is the same by chance for about one pair in 4 billion.
 - That a description and its numbers are read as they're written, and that mistakes are refused with
   their lines. The check can't see a misreading, so generated robots are written out and read again.
 - That no name clashes with the include guard, and that a real compiler reads the C in the same way.

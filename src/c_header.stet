@@ -3,6 +3,7 @@
 //
 // Every name from the description gets a prefix, since it might be a keyword or a macro in C. The
 // include guard starts with none of those prefixes, and ends unlike the structs and the function.
+import crc
 import ./axes { Axis }
 import ./code { Operation }
 import ./formulas { Formulas, Output, ToolFormulas }
@@ -28,10 +29,7 @@ type Printer {
 
 pub fn print(robot: Robot, formulas: Formulas, name: Str) -> Text {
   parameters = if robot.joints.is_empty() { "" } else { "const struct {name}_joints *in, " }
-  """
-    // Generated by jointgen. Change the robot's description, and not this file.
-    #ifndef JOINTGEN_{name}_H
-    #define JOINTGEN_{name}_H
+  guarded = """
 
     #include <math.h>
 
@@ -42,6 +40,16 @@ pub fn print(robot: Robot, formulas: Formulas, name: Str) -> Text {
 
     #endif
 
+    """
+
+  // C skips a header whose guard it has seen. With the checksum, it reads one that has the same
+  // name but differs, and refuses the second definitions.
+  guard = "JOINTGEN_{name}_{crc.crc32(0, guarded).hex(8).upper_ascii()}_H"
+  """
+    // Generated by jointgen. Change the robot's description, and not this file.
+    #ifndef {guard}
+    #define {guard}
+    {guarded}
     """
 }
 

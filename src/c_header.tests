@@ -2,7 +2,7 @@ import crc
 import random
 import ./c_reader
 import ./description
-import ./examples { arm, random_description, with_orientation }
+import ./examples { arm, random_description, with_fresh_guard, with_guard, with_orientation }
 
 fn printed(steps: Str) -> Text {
   robot = arm(steps)
@@ -42,12 +42,13 @@ test "a geared joint is neither an input nor a rate" {
   expect not text.contains("nut")
 }
 
-// The checksum was taken before a tool could ask for its orientation.
+// The checksum was taken before a tool could ask for its orientation, with the guard of that time.
 test "descriptions that don't ask for orientation give the code that they always gave" {
   var checksum: u32 = 0
   for seed in 0..500 {
     robot = description.parse(random_description(u32(seed)))
-    checksum = crc.crc32(checksum, print(robot, formulas.derive(robot), "arm"))
+    header = print(robot, formulas.derive(robot), "arm")
+    checksum = crc.crc32(checksum, with_guard(header, "JOINTGEN_arm_H"))
   }
 
   expect checksum == 1_383_575_865
@@ -144,7 +145,7 @@ test "each comment lands beside its own joint or tool, and nothing else changes"
     text.add("\n")
   }
 
-  expect header_of(text, keeps_comments: true) == expected
+  expect header_of(text, keeps_comments: true) == with_fresh_guard(expected)
   expect header_of(text, keeps_comments: false) == plain
 }
 

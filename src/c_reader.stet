@@ -3,6 +3,7 @@
 // Each expression is parsed by C's rules of precedence, and has to come to exactly the line that
 // the formulas have for it. This shares nothing with c_header.stet, not even how names are spelled,
 // so that a slip in one shows up in the other. It refuses any C that it doesn't know.
+import crc
 import scan { Scanner }
 import ./code { Code, Operation }
 import ./formulas { Formulas, Output }
@@ -18,6 +19,7 @@ pub Misprint is Shown {
 
 const name_bytes = ascii_set_where(c => c is 'a'..='z' | 'A'..='Z' | '0'..='9' | '_')
 const number_bytes = ascii_set("0123456789.e+-")
+const checksum_bytes = ascii_set("0123456789ABCDEF")
 
 // GCC joins two lines even if these come between the backslash and the LF.
 const blank_bytes = ascii_set(" \t\u{b}\u{c}\u{0}")
@@ -34,7 +36,7 @@ type Reader {
 pub fn confirm(header: Str, name: Str, robot: Robot, formulas: Formulas) {
   confirm_line_ends(header)
   var reader = Reader { input: scan.new(header, scan.Comments { line: "//" }), code: formulas.code }
-  reader.read_header(name, robot, formulas) catch e {
+  reader.read_header(header, name, robot, formulas) catch e {
     fail Misprint { line: e.line, message: e.message }
   }
 }
@@ -55,8 +57,8 @@ fn confirm_line_ends(header: Str) {
   }
 }
 
-fn Reader.read_header(edit self, name: Str, robot: Robot, formulas: Formulas) {
-  @input.expect_token("#ifndef JOINTGEN_{name}_H\n#define JOINTGEN_{name}_H\n")
+fn Reader.read_header(edit self, header: Str, name: Str, robot: Robot, formulas: Formulas) {
+  @read_guard(header, name)
   @input.expect_token("#include <math.h>\n")
   if not robot.joints.is_empty() { @read_joints_struct(name, robot) }
   @read_tools_struct(name, robot, formulas)
@@ -70,6 +72,19 @@ fn Reader.read_header(edit self, name: Str, robot: Robot, formulas: Formulas) {
   if @unassigned.keys().first() is some(field) { fail @input.error("{field} is never set") }
   @input.expect_token("#endif\n")
   @input.expect_end()
+}
+
+fn Reader.read_guard(edit self, header: Str, name: Str) {
+  @input.expect_token("#ifndef JOINTGEN_{name}_")
+  digits = @input.eat_while(checksum_bytes)
+  if not @input.eat("_H\n#define JOINTGEN_{name}_{digits}_H\n") {
+    fail @input.error("the guard that's tested isn't the one that's defined")
+  }
+
+  rest = header.bytes[@input.offset()..]
+  if digits.size != 8 or digits.parse_digits(16) != Int(crc.crc32(0, rest)) {
+    fail @input.error("the guard doesn't have the checksum of what follows it")
+  }
 }
 
 fn Reader.read_joints_struct(edit self, name: Str, robot: Robot) {

@@ -1,8 +1,8 @@
 import ./c_header
-import ./examples { arm, oriented_arm, random_robot }
+import ./examples { arm, oriented_arm, random_robot, with_fresh_guard, with_guard }
 
 // Prints the robot's header, changes it, and says what the reader makes of that.
-fn verdict(robot: Robot, change: fn(Text) -> Text) -> Text {
+fn exact_verdict(robot: Robot, change: fn(Text) -> Text) -> Text {
   derived = formulas.derive(robot)
   confirm(change(c_header.print(robot, derived, "arm")), "arm", robot, derived) catch misprint {
     return misprint.message
@@ -11,8 +11,14 @@ fn verdict(robot: Robot, change: fn(Text) -> Text) -> Text {
   "accepted"
 }
 
+// The same, but the guard is brought up to date, so that it isn't what gives the change away.
+fn verdict(robot: Robot, change: fn(Text) -> Text) -> Text {
+  exact_verdict(robot, text => with_fresh_guard(change(text)))
+}
+
 test "the printed C reads back as the formulas" (seed: u32) {
-  expect verdict(random_robot(seed, may_orient: each(false, true)), text => text) == "accepted"
+  expect exact_verdict(random_robot(seed, may_orient: each(false, true)), text => text)
+    == "accepted"
 }
 
 test "so it does with extreme numbers, names from C, unused joints or none" {
@@ -82,6 +88,20 @@ const orientation_slips: List<(Text, Text, Text)> = [
 test "so is a slip in an axis or a spin" {
   (from, to, message) = orientation_slips[each(0..orientation_slips.size)]
   expect verdict(oriented_arm(wrist), text => changed(text, from, to)) == message
+}
+
+test "a guard has to be the checksum of all that follows it, in eight upper-case digits" {
+  robot = arm("turning a about z, move x 0.25")
+  digits = each("93E074A8", "93E074A9", "093E074A8", "")
+  stale = "the guard doesn't have the checksum of what follows it"
+  expect exact_verdict(robot, text => with_guard(text, "JOINTGEN_arm_{digits}_H"))
+    == if digits == "93E074A8" { "accepted" } else { stale }
+  expect exact_verdict(robot, text => changed(text, "// tip", "// top")) == stale
+  expect exact_verdict(robot, text => text + "\n") == stale
+
+  mismatched = "the guard that's tested isn't the one that's defined"
+  expect exact_verdict(robot, text => changed(text, "93E074A8", "93E074A9")) == mismatched
+  expect exact_verdict(robot, text => text.replace("93E074A8", "93e074a8")) == mismatched
 }
 
 test "a comment that would swallow the next line is refused" {

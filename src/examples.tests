@@ -1,4 +1,5 @@
 // Helpers for the tests of several modules.
+import crc
 import random
 import ./description
 import ./matrices { Point }
@@ -12,6 +13,18 @@ pub fn arm(steps: Str) -> Robot {
 // The same, but the tool asks for its orientation.
 pub fn oriented_arm(steps: Str) -> Robot {
   description.parse("tool tip on base with orientation\n{steps.replace(",", "\n")}")
+}
+
+// Gives a header this guard in place of its own.
+pub fn with_guard(header: Str, guard: Str) -> Text {
+  lines = header.lines()
+  header.replace("{lines[1]}\n{lines[2]}\n", "#ifndef {guard}\n#define {guard}\n")
+}
+
+// Gives a header for `arm` that has been edited the guard that it should now have.
+pub fn with_fresh_guard(header: Str) -> Text {
+  guarded = header.cut_text("_H\n#define ").1?.cut('\n').1 else panic("a header has a guard")
+  with_guard(header, "JOINTGEN_arm_{crc.crc32(0, guarded).hex(8).upper_ascii()}_H")
 }
 
 pub fn is_near(a: Point, b: Point, tolerance: F64 = 1e-12) -> Bool {

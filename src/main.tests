@@ -13,8 +13,8 @@ const planar = """
 
 const planar_header = """
   // Generated by jointgen. Change the robot's description, and not this file.
-  #ifndef JOINTGEN_arm_H
-  #define JOINTGEN_arm_H
+  #ifndef JOINTGEN_arm_656AF577_H
+  #define JOINTGEN_arm_656AF577_H
 
   #include <math.h>
 
@@ -74,7 +74,8 @@ test "a description comes from a file or from standard input" with scenarios {
     expect run_command("planar.robot") == expected
     expect run_command("", input: planar) == expected
     expect run_command("-", input: planar) == expected
-    expect run_command("planar.robot --name left").stdout == planar_header.replace("arm_", "left_")
+    expect run_command("planar.robot --name left").stdout
+      == planar_header.replace("arm_", "left_").replace("656AF577", "226CC370")
   })
 }
 
@@ -125,13 +126,13 @@ test "a damaged description causes no panic or hang" (position: u16, new_byte: u
 }
 
 // `code` is the header from its first struct to the end of its function.
-fn expect_header(robot: Str, code: Str, name: Str = "arm", arguments: Str = "") {
+fn expect_header(robot: Str, checksum: Str, code: Str, name: Str = "arm", arguments: Str = "") {
   result = run_command("--name {name} {arguments}", input: robot)
   expect result.exit_code == 0
   expect result.stdout == """
     // Generated by jointgen. Change the robot's description, and not this file.
-    #ifndef JOINTGEN_{name}_H
-    #define JOINTGEN_{name}_H
+    #ifndef JOINTGEN_{name}_{checksum}_H
+    #define JOINTGEN_{name}_{checksum}_H
 
     #include <math.h>
 
@@ -152,6 +153,43 @@ const orientation_comment = """
   // x_axis, y_axis and z_axis are the tool's own axes. spin_JOINT is how fast the tool turns with
   // that joint, in radians for each radian or unit of length.
   """
+
+test "another length gives another guard" with scenarios {
+  (length, checksum) = each(("0.25", "93E074A8"), ("0.31", "F5AACF70"))
+  robot = "tool tip on base\nturning a about z\nmove x {length}\n"
+  with_tool(() => expect_header(robot, checksum, one_joint_code(length)))
+}
+
+fn one_joint_code(length: Str) -> Text {
+  """
+    struct arm_joints \{
+        double q_a;  // radians
+    };
+
+    {position_comment}
+    struct arm_tools \{
+        struct \{
+            double position[3];
+            double per_a[3];
+        } tool_tip;
+    };
+
+    static inline void arm_kinematics(const struct arm_joints *in, struct arm_tools *out)
+    \{
+        // tip
+        const double s_a = sin(in->q_a);
+        const double c_a = cos(in->q_a);
+        const double t1 = {length} * c_a;
+        const double t2 = {length} * s_a;
+        out->tool_tip.position[0] = t1;
+        out->tool_tip.position[1] = t2;
+        out->tool_tip.position[2] = 0.0;
+        out->tool_tip.per_a[0] = -t2;
+        out->tool_tip.per_a[1] = t1;
+        out->tool_tip.per_a[2] = 0.0;
+    }
+    """
+}
 
 test "a fixed mount's axes are exact, and it has no spins" with scenarios {
   robot = """
@@ -188,7 +226,7 @@ test "a fixed mount's axes are exact, and it has no spins" with scenarios {
         out->tool_with.z_axis[2] = 0.0;
     }
     """
-  with_tool(() => expect_header(robot, code))
+  with_tool(() => expect_header(robot, "29FA7530", code))
 }
 
 test "a turn after the last offset counts" with scenarios {
@@ -240,7 +278,7 @@ test "a turn after the last offset counts" with scenarios {
         out->tool_probe.spin_roll[2] = 0.0;
     }
     """
-  with_tool(() => expect_header(robot, code))
+  with_tool(() => expect_header(robot, "3F1C175F", code))
 }
 
 test "a parallelogram's opposite turns cancel" with scenarios {
@@ -294,7 +332,7 @@ test "a parallelogram's opposite turns cancel" with scenarios {
         out->tool_tray.spin_lift[2] = 0.0;
     }
     """
-  with_tool(() => expect_header(robot, code))
+  with_tool(() => expect_header(robot, "2A1B64BC", code))
 }
 
 test "a slide that drives a turning joint spins the tool" with scenarios {
@@ -347,7 +385,7 @@ test "a slide that drives a turning joint spins the tool" with scenarios {
         out->tool_drill.spin_feed[2] = -0.5;
     }
     """
-  with_tool(() => expect_header(robot, code))
+  with_tool(() => expect_header(robot, "D0716686", code))
 }
 
 test "a motor that only drives a slide has a zero spin, and a tool on top has no axes"
@@ -433,7 +471,7 @@ test "a motor that only drives a slide has a zero spin, and a tool on top has no
         out->tool_lamp.per_pan[2] = 0.0;
     }
     """
-  with_tool(() => expect_header(robot, code))
+  with_tool(() => expect_header(robot, "0602B625", code))
 }
 
 test "parallel turns are combined in axes, and each has its spin" with scenarios {
@@ -497,7 +535,7 @@ test "parallel turns are combined in axes, and each has its spin" with scenarios
         out->tool_jaw.spin_b[2] = 1.0;
     }
     """
-  with_tool(() => expect_header(robot, code, name: "wrist"))
+  with_tool(() => expect_header(robot, "0B9B4ADB", code, name: "wrist"))
 }
 
 test "a wrong use of `with` is refused with its line" with scenarios {
@@ -564,8 +602,8 @@ test "a joint's and a tool's comments are copied, but only with --comments" with
     .replace("  // Large needle driver", "")
     .replace(": Large needle driver", "")
   with_tool(() => {
-    expect_header(robot, code, arguments: "--comments")
-    expect_header(robot, plain)
+    expect_header(robot, "0597745D", code, arguments: "--comments")
+    expect_header(robot, "A93F6907", plain)
   })
 }
 
@@ -622,7 +660,7 @@ test "comments on links, on fixed steps and on lines of their own aren't copied"
         out->tool_probe.per_reach[2] = 0.0;
     }
     """
-  with_tool(() => expect_header(robot, code, arguments: "--comments"))
+  with_tool(() => expect_header(robot, "5F65C1D3", code, arguments: "--comments"))
 }
 
 test "a comment is trimmed, and is otherwise copied as it's written" with scenarios {
@@ -668,7 +706,7 @@ test "a comment is trimmed, and is otherwise copied as it's written" with scenar
         out->tool_tip.per_lift[2] = 1.0;
     }
     """
-  with_tool(() => expect_header(robot, code, arguments: "--comments"))
+  with_tool(() => expect_header(robot, "ED5BEA3E", code, arguments: "--comments"))
 }
 
 test "a geared joint's comment isn't printed" with scenarios {
@@ -703,7 +741,7 @@ test "a geared joint's comment isn't printed" with scenarios {
         out->tool_finger.per_motor[2] = 0.0;
     }
     """
-  with_tool(() => expect_header(robot, code, arguments: "--comments"))
+  with_tool(() => expect_header(robot, "3C39FE94", code, arguments: "--comments"))
 }
 
 test "a long comment stays on one line, with orientation and the other options" with scenarios {
@@ -758,7 +796,13 @@ test "a long comment stays on one line, with orientation and the other options" 
     """
   with_tool(() => {
     write_file("scope.robot", robot)
-    expect_header("", code, name: "scope", arguments: "--comments --samples 5 scope.robot")
+    expect_header(
+      "",
+      "3B85652C",
+      code,
+      name: "scope",
+      arguments: "--comments --samples 5 scope.robot",
+    )
   })
 }
 
