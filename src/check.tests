@@ -1,5 +1,5 @@
 import ./description
-import ./examples { arm, oriented_arm, random_robot, with_orientation }
+import ./examples { arm, oriented_arm, random_description, random_robot, with_orientation }
 
 fn verdict(robot: Robot) -> F64 { verify(robot, formulas.derive(robot), 20) }
 
@@ -58,6 +58,91 @@ test "missing rates are refused behind a long train of gears that subtract" {
   expect verify(robot, wrong, 20) succeeds
   wrong.tools[0].rates.clear()
   expect verify(robot, wrong, 20) fails :disagrees("tip", :velocity, _, _)
+}
+
+// Rewrites each gear to go through two more joints, which leaves its net ratios as they are.
+fn with_detours(text: Str, edit rng: random.Rng) -> Text {
+  lines = text.lines().map(line => {
+    ["gear", name, "=", ..] = line.words().list() else return "{line}"
+    sum = line.cut('=').1 else ""
+    driver = sum.words().last() else ""
+    (added, scaled) = (rng.between(-300, 300), rng.between(-300, 300))
+    """
+      link drum_{name} on base
+        turning mixed_{name} about z
+        turning scaled_{name} about z
+      gear mixed_{name} = {sum} + 7e{added} * {driver}
+      gear scaled_{name} = 1e{scaled}/3 * mixed_{name}
+      gear {name} = 3e{-scaled} * scaled_{name} - 7e{added} * {driver}
+      """
+  })
+
+  lines.join("\n")
+}
+
+test "right formulas pass, however their gears are written" (seed_value: u32) {
+  var rng = random.new(seed_value)
+  text = with_orientation(random_description(seed_value), _ => rng.chance(0.5))
+  expect verdict(description.parse(with_detours(text, edit rng))) < 1e-13
+}
+
+test "a ratio that's a millionth off is refused, however its gear is written" (seed_value: u32) {
+  var rng = random.new(seed_value)
+  text = "tool tip on base\n{polar.replace(",", "\n")}\ngear {each("b", "c")} = 2 * a"
+  other = formulas.derive(description.parse(text.replace("2 * a", "2.000002 * a")))
+  robot = description.parse(with_detours(text, edit rng))
+  expect verify(robot, other, 20) fails :disagrees("tip", :position, _, _)
+}
+
+// README.md gives this limit.
+const ratio_limit = 300_000
+
+test "right formulas pass where the sizes of the ratios add up to the limit" (seed_value: u32) {
+  var rng = random.new(seed_value), steps = "", motors = "link motors on base"
+  (joint_count, input_count) = (rng.between(1, 6), rng.between(1, 6))
+  for input in 0..input_count { motors.add(", turning m{input} about z") }
+  shares = List.filled_by(joint_count * input_count, _ => rng.between(1, 10).pow(6))
+  for joint in 0..joint_count {
+    axis = if rng.chance(0.7) { "z" } else { "x" }
+    steps.add("turning j{joint} about {axis}, turn z 20, move y 0.3, gear j{joint} =")
+    for input in 0..input_count {
+      size = "{ratio_limit * shares[joint * input_count + input]}/{shares.sum()}"
+      steps.add(" {if rng.chance(0.5) { "+" } else { "-" }} {size} * m{input}")
+    }
+
+    steps.add(",")
+  }
+
+  expect verdict(oriented_arm(steps + motors)) succeeds
+}
+
+test "and where hundreds of free joints are added to an angle that's geared up to it" {
+  var steps = "turning a about z, turning m about z, gear m = {ratio_limit - 401} * a"
+  for joint in 0..400 { steps.add(", turning j{joint} about z") }
+  robot = oriented_arm(steps)
+  expect verify(robot, formulas.derive(robot), 100) succeeds
+}
+
+// A tiny ratio is the product of two gears here, so it may be too small for a double.
+type Exponent = Int where 0 <= it <= 170
+
+test "right formulas pass, however small their ratios and lengths are" (
+  turn: Exponent,
+  slide: Exponent,
+  length: Exponent,
+) {
+  steps = each(
+    "turning b about z, turn y 20, move x 3e-{length}, link rest on base, sliding c along x",
+    "turning b about z, turn y 20, move x 3e-{length}, sliding c along x",
+    "turn y 20, sliding c along x, link rest on base, turning b about z",
+  )
+  robot = oriented_arm("""
+    {steps}, link motors on base
+    turning m about z, turning half_b about z, turning n about z, turning half_c about z
+    gear half_b = 7e-{turn} * m, gear b = 1e-{turn} * half_b
+    gear half_c = 7e-{slide} * {each("m", "n")}, gear c = 1e-{slide} * half_c
+    """)
+  expect verdict(robot) succeeds
 }
 
 test "numbers that overflow are refused" {
