@@ -1,6 +1,11 @@
 # Notes
 
 ## Open questions about the spec
+- Should rule 2 give way to rule 13 where the C itself loses its digits? It adds up an angle one input
+  at a time, and rounds each sum. After `gear m = 299000 * a`, take 300 pairs of joints about the same
+  axis, geared as in `k = 0.68 * j`, with orientation. That's under the limit, but the C is over a
+  billionth off at a sample, so for now it's refused. It takes a ratio near the limit and some 50 or
+  more inputs with fractional ratios, all in one angle. The other choice is a looser check there.
 - Is a CRC-32 enough for rule 12? Two different headers with one name get the same guard about once
   in 4 billion pairs, and C then skips the second. The guard's form leaves no room for more digits.
 
@@ -24,6 +29,8 @@
 11. Without `--comments`, the header is exactly what it was before there was such an option, apart
     from the include guard.
 12. One robot's header never silently stands in for another's.
+13. Right formulas pass however their gears are written, so long as the sizes of the net ratios from
+    the inputs to each tool's turning joints add up to at most 300,000.
 
 ## Other rules that a user would notice
 - The printed language is C.
@@ -37,9 +44,9 @@
   off can pass the check.
 - Terms that cancel only across different angles may stay, in axes and spins too, and leave a residue
   near 1e-16 of their size. Five moves of 1, with `turn z 72` before each, give y = 1.1e-16.
-- Right formulas may be refused, with exit code 3, where the matrices lose their digits. That starts
-  at a huge fixed angle, at an angle's gear ratio of about 3 million, or at 100 joints in a row that
-  are each geared as in `d = 3 * c - 3 * b + a`. Gearing those straight to the inputs avoids it.
+- Right formulas may be refused, with exit code 3, at a huge fixed angle, where the matrices lose
+  their digits, or where a tool's reach or speed is too large for a double. A joint that's in no
+  tool's chain may be geared past what a double holds.
 - All tools share one function, so a sine that two of them need is computed once.
 - A joint in a tool's chain that can't move it, such as a roll about the tool's own axis, still has
   a rate, so the structs keep their fields when a length changes. It's exactly zero, unless it only

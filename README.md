@@ -38,6 +38,11 @@ Each step is in the frame that the steps before it leave. An axis is `x`, `y`, `
 `-z`, and fixed turns point a joint any other way. Numbers look like `-0.35`, `25e-3` or `360/7`.
 `#` starts a comment, and indentation is up to you.
 
+Gears may go through any number of other gears, since only the net ratios matter. Add up the sizes of
+the net ratios from all the inputs to one tool's turning joints. If that's over 300,000, the angles may
+lose so many digits that right formulas are refused, with exit code 3. NOTES.md's first question has
+the one known exception below that limit.
+
 ## Using the code
 
 For the robot above, this prints the tip's x, and how fast its y changes with the elbow:
@@ -118,8 +123,10 @@ About the check:
   moves the tool within pi of zero, such as one in fine encoder counts.
 - **Axes and spins have to match too.** Each entry of an axis has to be right to a billionth, and each
   spin to a billionth of how fast its joint could turn the tool if none of the turns canceled.
+- **The samples obey the gears.** The check works out each joint's net ratio to each input for itself,
+  in exact fractions. A geared joint's sample is the sum of the inputs times those ratios, in doubles.
 
-The numbers that the check compares are only tested. That covers choosing the samples, evaluating the
+The check's other numbers are only tested. That covers choosing the inputs' samples, evaluating the
 formulas, getting the expected values from the matrices, and working out how far and how fast a tool
 could go.
 
@@ -138,8 +145,7 @@ About the formulas, before they're written as C:
 About a tool's chain, which is simplified in exact fractions before the formulas are derived:
 - **Every tool gets its whole chain,** with exactly the steps from the base to its end.
 - **Lengths, angles and ratios are added and scaled exactly,** and equal sums are always seen as equal.
-- **A geared joint is the sum of its drivers times their ratios.** That's proved of the samples too,
-  where the sum is in doubles.
+- **A geared joint is the sum of its drivers times their ratios.**
 - **Right angles leave nothing to round.** However parallel turns add up, no turn is left that's a
   fixed multiple of 90 degrees. If all of a chain's fixed turns are right angles, no fixed angle is
   left at all. If it has no turning joint either, its position is the exact sum of its moves, each
@@ -160,7 +166,7 @@ right way in a chain with a turning joint or a fixed turn that isn't a right ang
 
 **Only tested**
 - That the formulas are right at other poses, that zero terms are dropped and parallel turns
-  combined, and that right formulas pass the checks.
+  combined, and that right formulas pass the checks, up to the limit on gears.
 - That orientation stays within its 20 operations for each turn, and that a description that doesn't
   ask for it gives the same code as before there was a way to ask, apart from the include guard.
 - That each comment is printed beside its own joint or tool, and that without `--comments` the header

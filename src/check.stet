@@ -7,6 +7,7 @@ import random
 import ./axes { by_axis }
 import ./code { Code }
 import ./formulas { Formulas, OrientationFormulas, Output, Rate, ToolFormulas }
+import ./gears { Gears }
 import ./linear { Linear }
 import ./matrices { Point }
 import ./robot { JointId, Robot, Tool }
@@ -18,6 +19,10 @@ const tolerance = 1e-9
 
 // The samples are the same on every run, so a description always gets the same verdict.
 const seed = 1
+
+// Gears can make an angle so large that hundreds of joints, added to it one by one, would round it
+// off by more than the tolerance. Multiples of this add up exactly, as far as 2 million.
+const grain = 1.0 / 4_294_967_296.0
 
 pub type Quantity = position | velocity | x_axis | y_axis | z_axis | spin
 
@@ -49,19 +54,20 @@ pub spec fn passes(robot: Robot, formulas: Formulas, sample_count: Int) -> Bool 
   opaque
 
   tools = robot.tools()
+  gears = Gears(robot)
   formulas.tools.size == tools.size
     and (every at, tool in tools { formulas.tools[at].name == tool.name })
     and (every at, tool in tools {
       stays_inside(tool, linear.of_joints(robot), formulas.code, formulas.tools[at])
     })
     and every number in 0..sample_count {
-      all_agree(robot, tools, extents_of(robot, tools), formulas, rng_after(robot, number))
+      all_agree(gears, tools, extents_of(gears, tools), formulas, rng_after(gears, number))
     }
 }
 
 // Whether every tool agrees with the matrices at the next sample that `rng` gives.
 spec fn all_agree(
-  robot: Robot,
+  gears: Gears,
   tools: [Tool],
   extents: [Extent],
   formulas: Formulas,
@@ -69,7 +75,7 @@ spec fn all_agree(
 ) -> Bool {
   opaque
 
-  if draw(robot, rng) returns sample and formulas.code.evaluate(sample.pose) returns values {
+  if draw(gears, rng) returns sample and formulas.code.evaluate(sample.pose) returns values {
     extents.size == tools.size == formulas.tools.size and every at, tool in tools {
       agrees(tool, extents[at], sample, formulas.tools[at], values)
     }
@@ -149,9 +155,9 @@ spec fn is_within_a_billionth(found: Point, expected: Point, scale: F64) -> Bool
   }
 }
 
-spec fn rng_after(robot: Robot, sample_count: Int) -> random.Rng {
+spec fn rng_after(gears: Gears, sample_count: Int) -> random.Rng {
   if sample_count <= 0 { return random.new(seed) }
-  draw(robot, rng_after(robot, sample_count - 1)).rng
+  draw(gears, rng_after(gears, sample_count - 1)).rng
 }
 
 // Returns the largest error that it saw, measured as `tolerance` is.
@@ -172,15 +178,16 @@ pub fn verify(robot: Robot, formulas: Formulas, sample_count: SampleCount) -> F6
     refuse_outside_joints(robot, joint_values, tool, formulas.code, formulas.tools[at])
   }
 
-  extents = extents_of(robot, tools)
+  gears = Gears(robot)
+  extents = extents_of(gears, tools)
   var rng = random.new(seed), worst = 0.0
   for number in 0..sample_count {
-    invariant rng == rng_after(robot, number)
+    invariant rng == rng_after(gears, number)
     invariant every done in 0..number {
-      all_agree(robot, tools, extents, formulas, rng_after(robot, done))
+      all_agree(gears, tools, extents, formulas, rng_after(gears, done))
     }
 
-    worst = max(worst, compare_next_sample(robot, tools, extents, formulas, edit rng))
+    worst = max(worst, compare_next_sample(gears, tools, extents, formulas, edit rng))
   }
 
   worst
@@ -215,31 +222,33 @@ fn joints_used(code: Code, derived: ToolFormulas) -> List<JointId> {
 // `rng` is where the next sample comes from.
 data Sample { pose: List<F64>, speeds: List<F64>, rng: random.Rng }
 
-fn draw(robot: Robot, take rng: random.Rng) -> Sample {
-  claim matrices.obeys_gears(robot, result.pose) and matrices.obeys_gears(robot, result.speeds)
+fn draw(gears: Gears, take rng: random.Rng) -> Sample {
+  claim gears.are_obeyed_by(result.pose) and gears.are_obeyed_by(result.speeds)
 
-  pose = random_values(robot, edit rng)
-  speeds = random_values(robot, edit rng)
+  pose = random_values(gears, edit rng)
+  speeds = random_values(gears, edit rng)
   Sample { pose, speeds, rng }
 }
 
 // Gives each joint that isn't geared a value within pi of zero.
-fn random_values(robot: Robot, edit rng: random.Rng) -> List<F64> {
-  matrices.apply_gears(robot, robot.joints.map(_ => (2.0 * rng.float() - 1.0) * pi))
+fn random_values(gears: Gears, edit rng: random.Rng) -> List<F64> {
+  values = gears.by_joint.map(_ => (2.0 * rng.float() - 1.0) * pi)
+  if not gears.is_geared.has(true) { return values }
+  gears.apply(values.map(value => (value / grain).trunc() * grain))
 }
 
 fn compare_next_sample(
-  robot: Robot,
+  gears: Gears,
   tools: [Tool],
   extents: [Extent],
   formulas: Formulas,
   edit rng: random.Rng,
 ) -> F64 {
   require extents.size == tools.size == formulas.tools.size
-  claim if succeeds { all_agree(robot, tools, extents, formulas, old rng) }
-  claim rng == draw(robot, old rng).rng
+  claim if succeeds { all_agree(gears, tools, extents, formulas, old rng) }
+  claim rng == draw(gears, old rng).rng
 
-  sample = draw(robot, rng)
+  sample = draw(gears, rng)
   rng = sample.rng
   values = formulas.code.evaluate(sample.pose)
   var worst = 0.0
@@ -352,8 +361,7 @@ fn compare(tool: Tool, quantity: Quantity, found: Point, expected: Point, scale:
 // for each input that moves it.
 data Extent { reach: F64, top_speed: F64, drives: List<Drive> }
 
-// How fast each of a chain's turning joints goes, for a unit of one input's speed. The ratios come
-// from the exact sums, so those that cancel leave no rounding error to allow for.
+// How fast each of a chain's turning joints goes, for a unit of one input's speed.
 data Drive { input: JointId, ratios: List<(JointId, F64)> }
 
 // `by_joint` has each joint's spin, if it moves alone.
@@ -361,35 +369,31 @@ fn Drive.spin(self, by_joint: [Point]) -> Point {
   by_axis(axis => @ratios.sum(((joint, ratio)) => ratio * by_joint[Int(joint)][axis]))
 }
 
+fn Drive.top_spin(self) -> F64 { rounding_scale(@ratios.sum(((_, ratio)) => ratio.abs())) }
+
 // Below the smallest normal double, rounding errors stop shrinking with the number.
-fn Drive.top_spin(self) -> F64 {
-  max(@ratios.sum(((_, ratio)) => ratio.abs()), F64.smallest_normal())
-}
+fn rounding_scale(number: F64) -> F64 { max(number.abs(), F64.smallest_normal()) }
 
-fn drives_of(tool: Tool, joint_values: [Linear]) -> List<Drive> {
+fn drives_of(tool: Tool, gears: Gears) -> List<Drive> {
   if not tool.wants_orientation { return [] }
-  inputs = linear.moving_joints(tool.chain, joint_values).keys().sorted()
-  inputs.map(input => Drive { input, ratios: turning_ratios(tool, joint_values, input) })
-}
-
-fn turning_ratios(tool: Tool, joint_values: [Linear], input: JointId) -> List<(JointId, F64)> {
-  var ratios = List<(JointId, F64)>()
+  var by_input = Map<JointId, List<(JointId, F64)>>()
   for step in tool.chain {
-    (:turn, :joint(id)) = (step.motion, step.amount) else continue
-    ratio = joint_values[Int(id)].factor_of(input)
-    if not ratio.is_zero() { ratios.push((id, ratio.to_float())) }
+    :joint(id) = step.amount else continue
+    for term in gears.by_joint[Int(id)] {
+      edit ratios = by_input.get_or_insert(term.input, [])
+      if step.motion == :turn { ratios.push((id, term.ratio)) }
+    }
   }
 
-  ratios
+  by_input.keys().sorted().map(input => Drive { input, ratios: by_input[input] })
 }
 
-fn extents_of(robot: Robot, tools: [Tool]) -> List<Extent> {
-  joint_values = linear.of_joints(robot)
-  bounds = joint_bounds(robot, joint_values)
-  tools.map(tool => extent(tool, joint_values, bounds))
+fn extents_of(gears: Gears, tools: [Tool]) -> List<Extent> {
+  bounds = joint_bounds(gears)
+  tools.map(tool => extent(tool, gears, bounds))
 }
 
-fn extent(tool: Tool, joint_values: [Linear], joint_bounds: [F64]) -> Extent {
+fn extent(tool: Tool, gears: Gears, joint_bounds: [F64]) -> Extent {
   var fixed_length = 0.0, sliding = 0.0, turning = 0.0
   for step in tool.chain {
     match (step.amount, step.motion) {
@@ -401,21 +405,11 @@ fn extent(tool: Tool, joint_values: [Linear], joint_bounds: [F64]) -> Extent {
   }
 
   reach = fixed_length + sliding
-  Extent { reach, top_speed: sliding + turning * reach, drives: drives_of(tool, joint_values) }
+  top_speed = rounding_scale(sliding + turning * reach)
+  Extent { reach, top_speed, drives: drives_of(tool, gears) }
 }
 
-// The most that each joint's value or speed could be in a sample. It comes from the exact sums,
-// since adding up the ratios' sizes would overshoot by more with every gear that subtracts.
-fn joint_bounds(robot: Robot, values: [Linear]) -> List<F64> {
-  var bounds = values.map(value => pi * value.terms.sum(term => term.factor.to_float().abs()))
-
-  // A joint whose ratios all cancel stays still, but in the samples it has their rounding errors.
-  for id in robot.drive_order {
-    if not values[Int(id)].is_zero() { continue }
-    drivers = robot.joints[id].drivers
-    bounds[Int(id)] =
-      drivers.sum(driver => driver.ratio.to_float().abs() * bounds[Int(driver.joint)])
-  }
-
-  bounds
+// The most that each joint's value or speed could be in a sample.
+fn joint_bounds(gears: Gears) -> List<F64> {
+  gears.by_joint.map(terms => pi * terms.sum(term => rounding_scale(term.ratio)))
 }

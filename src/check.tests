@@ -1,5 +1,7 @@
 import ./description
-import ./examples { arm, oriented_arm, random_description, random_robot, with_orientation }
+import ./examples {
+  arm, follow_gears, oriented_arm, random_description, random_robot, with_orientation,
+}
 
 fn verdict(robot: Robot) -> F64 { verify(robot, formulas.derive(robot), 20) }
 
@@ -21,7 +23,7 @@ test "the unit of length doesn't matter, and nor do gears that only cancel exact
     < 1e-13
 }
 
-test "a joint that follows one whose ratios cancel is allowed the same rounding" {
+test "nor does a joint that follows one whose ratios cancel" {
   steps = "sliding c along x, link motor on base, turning a about z, turning b about z"
   expect verdict(arm("{steps}, gear b = 0.1 * a + 0.2 * a - 0.3 * a, gear c = 100 * b")) < 1e-13
 }
@@ -222,7 +224,7 @@ test "samples move every joint over its whole range, each in its own way" {
   robot = arm(polar)
   var rng = random.new(seed), samples = List<List<F64>>()
   for _ in 0..100 {
-    sample = draw(robot, rng)
+    sample = draw(Gears(robot), rng)
     rng = sample.rng
     samples.push(sample.pose + sample.speeds)
   }
@@ -237,18 +239,18 @@ test "samples move every joint over its whole range, each in its own way" {
 test "a tool's extent is what its own chain could add up to" {
   robot =
     arm("move x -3, turn y 40, turning a about z, sliding b along x, gear b = -2 * a, move y 1")
-  [limits] = extents_of(robot, robot.tools()) else panic("there's one tool")
+  [limits] = extents_of(Gears(robot), robot.tools()) else panic("there's one tool")
   expect limits.reach.is_near(4.0 + 2.0 * pi, 1e-12)
   expect limits.top_speed.is_near(2.0 * pi + pi * (4.0 + 2.0 * pi), 1e-12)
 }
 
-// The furthest that the matrices' gears take a joint, with each input within pi of zero.
+// The furthest that the gears take a joint, with each input within pi of zero.
 fn furthest_value(robot: Robot, joint: Size) -> F64 {
   var total = 0.0
   for input in 0..robot.joints.size {
     var pose = List.filled(robot.joints.size, 0.0)
     pose[input] = 1.0
-    total += pi * matrices.apply_gears(robot, pose)[joint].abs()
+    total += pi * follow_gears(robot, pose)[joint].abs()
   }
 
   total
@@ -258,11 +260,9 @@ fn furthest_value(robot: Robot, joint: Size) -> F64 {
 type Halves = Int where -6 <= it <= 6
 type Few<T> = List<T> where it.size <= 12
 
-test "a joint that moves is never allowed for as going further than it can" (
-  gears: Few<Few<(u8, Halves)>>,
-) {
+test "a joint is never allowed for as going further than it can" (trains: Few<Few<(u8, Halves)>>) {
   var steps = "sliding j0 along x"
-  for last, drivers in gears {
+  for last, drivers in trains {
     steps.add(", sliding j{last + 1} along x")
     if not drivers.is_empty() { steps.add(", gear j{last + 1} =") }
     for (driver, halves) in drivers {
@@ -272,9 +272,9 @@ test "a joint that moves is never allowed for as going further than it can" (
   }
 
   robot = arm(steps)
-  for joint, bound in joint_bounds(robot, linear.of_joints(robot)) {
+  for joint, bound in joint_bounds(Gears(robot)) {
     furthest = furthest_value(robot, joint)
-    expect furthest == 0.0 or bound.is_near(furthest, 1e-12 * furthest)
+    expect bound.is_near(furthest, 1e-12 * furthest)
   }
 }
 

@@ -105,5 +105,16 @@ fn random_gears(edit rng: random.Rng, joint_count: Size) -> Text {
 
 pub fn random_pose(robot: Robot, seed: u32) -> List<F64> {
   var rng = random.stream(seed, 1)
-  matrices.apply_gears(robot, robot.joints.map(_ => rng.float() * 8.0 - 4.0))
+  follow_gears(robot, robot.joints.map(_ => rng.float() * 8.0 - 4.0))
+}
+
+// A plain model of gears.stet. It follows each gear as it's written, so it only suits short trains.
+pub fn follow_gears(robot: Robot, take pose: List<F64>) -> List<F64> {
+  for id in robot.drive_order {
+    drivers = robot.joints[id].drivers
+    if drivers.is_empty() { continue }
+    pose[Int(id)] = drivers.sum(driver => driver.ratio.to_float() * pose[Int(driver.joint)])
+  }
+
+  pose
 }

@@ -1,6 +1,7 @@
 import ./description
 import ./examples {
-  arm, is_near, oriented_arm, random_description, random_pose, random_robot, with_orientation,
+  arm, follow_gears, is_near, oriented_arm, random_description, random_pose, random_robot,
+  with_orientation,
 }
 import ./matrices { Point }
 
@@ -20,7 +21,7 @@ test "positions and rates agree with the matrices" (seed: u32) {
     for joint, rate in rates {
       var speeds = List.filled(pose.size, 0.0)
       speeds[joint] = 1.0
-      speeds = matrices.apply_gears(robot, speeds)
+      speeds = follow_gears(robot, speeds)
       expect is_near(rate, matrices.velocity(matrices.rates(tool.chain, pose), speeds))
     }
   }
@@ -131,7 +132,7 @@ test "axes and spins agree with the matrices, for just the tools that ask" (seed
     for spin in orientation.spins {
       var speeds = List.filled(pose.size, 0.0)
       speeds[Int(spin.joint)] = 1.0
-      speeds = matrices.apply_gears(robot, speeds)
+      speeds = follow_gears(robot, speeds)
       expect is_near(
         point(spin.vector, values),
         matrices.velocity(matrices.spins(tool.chain, pose), speeds),

@@ -1,6 +1,6 @@
 // Plain multiplication of 4 by 4 matrices, one for each step. The formulas are checked against
 // this, so it stays obvious, and shares none of their simplifying.
-import ./robot { Driver, JointId, Robot, Step }
+import ./robot { Step }
 
 pub type Point = [F64; 3]
 type Matrix = [[F64; 4]; 4]
@@ -12,55 +12,12 @@ const identity: Matrix = [
   [0.0, 0.0, 0.0, 1.0],
 ]
 
-// A pose has a value for each of the robot's joints. This sets the geared ones from the others.
-// Gears are linear, so it does the same for the joints' speeds.
-pub fn apply_gears(robot: Robot, take pose: List<F64>) -> List<F64> {
-  require pose.size == robot.joints.size
-  claim obeys_gears(robot, result)
-  claim every id: JointId {
-    if robot.is_input(id) { identical(result[Int(id)], pose[Int(id)]) }
-  }
-
-  for at, id in robot.drive_order {
-    invariant every done in 0..at { is_in_mesh(robot, pose, robot.drive_order[done]) }
-
-    joint = robot.joints[id]
-    if not joint.is_geared() { continue }
-    pose[Int(id)] = driven_value(joint.drivers, pose)
-  }
-
-  pose
-}
-
-pub spec fn obeys_gears(robot: Robot, pose: [F64]) -> Bool {
-  pose.size == robot.joints.size and every id in robot.drive_order { is_in_mesh(robot, pose, id) }
-}
-
-spec fn is_in_mesh(robot: Robot, pose: [F64], id: JointId) -> Bool {
-  require Int(id) < robot.joints.size and pose.size == robot.joints.size
-
-  robot.is_input(id) or identical(pose[Int(id)], sum_of_drivers(robot.joints[id].drivers, pose))
-}
-
-spec fn sum_of_drivers(drivers: [Driver], pose: [F64]) -> F64 {
-  last = drivers.last() else return 0.0
-  sum_of_drivers(drivers[..drivers.size - 1], pose)
-    + last.ratio.to_float() * (pose.get(Int(last.joint)) else 0.0)
-}
-
-fn driven_value(drivers: [Driver], pose: [F64]) -> F64 {
-  claim identical(result, sum_of_drivers(drivers, pose))
-
-  var sum = 0.0
-  for driver in drivers { sum += driver.ratio.to_float() * pose[Int(driver.joint)] }
-
-  sum
-}
-
 // Returns how fast the chain's end moves, given its `rates` and each joint's speed.
 pub fn velocity(by_joint: [Point], speeds: [F64]) -> Point {
   var total = [0.0; 3]
   for joint, rate in by_joint {
+    // A joint outside the chain may be geared to an infinite speed, and zero times that is NaN.
+    if rate == [0.0; 3] { continue }
     for axis in 0..3 { total[axis] += rate[axis] * speeds[joint] }
   }
 
