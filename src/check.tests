@@ -147,6 +147,24 @@ test "right formulas pass, however small their ratios and lengths are" (
   expect verdict(robot) succeeds
 }
 
+const encoder_arm = """
+  link motor on base
+    turning counts about z
+  tool tip on base
+    turning shoulder about z
+    move x 0.4
+    turning elbow about z
+    move x 0.25
+  gear elbow = 7.5e-9 * counts
+  """
+
+test "a wrong ratio on an input in encoder counts is refused" {
+  robot = description.parse(encoder_arm)
+  expect verify(robot, formulas.derive(robot), 100) < 1e-13
+  wrong = formulas.derive(description.parse(encoder_arm.replace("7.5e-9", "7.875e-9")))
+  expect verify(robot, wrong, 100) fails :disagrees("tip", :position, _, _)
+}
+
 test "numbers that overflow are refused" {
   steps = each(
     "move x 1e308, move x 1e308",
