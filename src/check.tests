@@ -165,6 +165,63 @@ test "a wrong ratio on an input in encoder counts is refused" {
   expect verify(robot, wrong, 100) fails :disagrees("tip", :position, _, _)
 }
 
+type Power = Int where 1 <= it <= 300
+
+test "a ratio that's a millionth off is refused, however fine its input is" (power: Power) {
+  steps = each("turning b about z, move x 0.25", "sliding b along y")
+  gear = each(
+    "b = RATIO * counts",
+    "b = a - RATIO * counts",
+    "b = 1e-7 * drum, gear drum = RATIO * fast",
+  )
+  text = "turning a about z, move x 0.4, {steps}, link motor on base, turning counts about z, "
+    + "turning fast about z, turning drum about z, gear fast = 1e7 * counts, gear {gear}"
+  robot = arm(text.replace("RATIO", "7e-{power}"))
+  right = formulas.derive(robot)
+  expect verify(robot, right, 20) < 1e-13
+  wrong = formulas.derive(arm(text.replace("RATIO", "7.000007e-{power}")))
+  expect verify(robot, wrong, 20) fails :disagrees("tip", :position, _, _)
+
+  // A wrong rate is refused too, though the position is right.
+  var stuck = copy right
+  _ = stuck.tools[0].rates.pop()
+  expect verify(robot, stuck, 20) fails :disagrees("tip", :velocity, _, _)
+}
+
+// The largest size of an input's ratios to the joints in tools' chains.
+fn largest_ratio(robot: Robot, input: Size) -> F64 {
+  var largest = 0.0
+  for step in robot.tools().flat_map(tool => tool.chain) {
+    :joint(id) = step.amount else continue
+    ratio = linear.of_joints(robot)[Int(id)].factor_of(JointId.at(robot.joints, input))
+    largest = max(largest, ratio.to_float().abs())
+  }
+
+  largest
+}
+
+test "each input and its speed are sampled just widely enough to move some joint by pi" (
+  seed_value: u32,
+) {
+  var rng = random.new(seed_value)
+  text = random_description(seed_value).replace("2 * ", "2e-{rng.below(20)} * ")
+  robot = description.parse(text.replace("1/2e", "1e"))
+  (gears, count) = (Gears(robot), robot.joints.size)
+  var furthest = List.filled(2 * count, 0.0)
+  for _ in 0..200 {
+    sample = draw(gears, rng)
+    rng = sample.rng
+    for at, value in sample.pose + sample.speeds { furthest[at] = max(furthest[at], value.abs()) }
+  }
+
+  for at, value in furthest {
+    if robot.joints[at % count].is_geared() { continue }
+    ratio = largest_ratio(robot, at % count)
+    travel = if 0.0 < ratio < 1.0 { ratio * value } else { value }
+    expect 2.7 < travel <= pi
+  }
+}
+
 test "numbers that overflow are refused" {
   steps = each(
     "move x 1e308, move x 1e308",
