@@ -39,9 +39,6 @@
 - A tool with orientation has a spin for each of its rates, in the same order, even where it's zero.
   The header's two lines of comment on axes and spins appear only if some tool has them.
 - A geared joint has no rate or spin of its own. Its effect is counted in those of its drivers.
-- A description gives no joint ranges, so an input in fine encoder counts hardly moves in the
-  samples. With `gear a = 7.5e-9 * counts` beside free joints, positions and rates whose ratio is 5%
-  off can pass the check.
 - Terms that cancel only across different angles may stay, in axes and spins too, and leave a residue
   near 1e-16 of their size. Five moves of 1, with `turn z 72` before each, give y = 1.1e-16.
 - Right formulas may be refused, with exit code 3, at a huge fixed angle, where the matrices lose
@@ -61,7 +58,9 @@
 - Turns are combined when only offsets, right angles and turns that cancel lie between them.
 - A fixed turn that isn't a right angle becomes part of a parallel joint's angle, or else two rounded
   numbers.
-- Sample poses and speeds are the same on every run, with each input within pi of zero.
+- Sample poses and speeds are the same on every run. README.md says how widely each input is sampled.
+  A double limits that to 1.4e305. If a tool has a turn and a slide whose inputs would be widened by
+  factors that multiply to over 4e304, the limit for all inputs is 7e152.
 - A robot with no joints gets a function that takes only `out`.
 - Lines end with LF or CR LF. Any other line break in the middle of a comment is a mistake: a lone CR,
   a vertical tab, a form feed, U+0085, U+2028 or U+2029.

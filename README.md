@@ -109,6 +109,22 @@ A geared joint has no field, so its comment isn't printed. Nor are those on othe
 copied as it's written, less the white space at its ends. If it ends in `\` or `??/`, then ` //` is
 added, since C would otherwise take the header's next line as comment too.
 
+## The check
+
+Each input and its speed are sampled within pi of zero. But if an input's net ratios to the joints in
+tools' chains are all under 1 in size, and not all zero, as with one in encoder counts, it's sampled
+widely enough that the largest moves its joint by up to pi, so far as a double can hold that.
+
+The check can still miss:
+- **A wrong ratio that's tiny beside the same input's largest,** to any joint in any tool's chain. An
+  input that's in a chain itself has a ratio of 1 there. With `counts` in the chain and
+  `gear elbow = 7.5e-9 * counts`, positions and rates whose ratio is 5% off can pass. Spins, if you ask
+  for orientation, would show it.
+- **A wrong ratio that's too small for a double to make up for,** which NOTES.md has the limits of.
+- **Any error under a billionth** of how far or how fast the tool could go. That counts each slide's
+  sampled travel, so it can hide a mistake in a length that's tiny beside pi.
+- **An error that only shows at other poses.** The C is checked only at the samples.
+
 ## How sure it is
 
 **Proved,** for runs that finish. The proofs take the claims of Stet's own libraries as given.
@@ -119,8 +135,7 @@ About the check:
   standard output.
 - **Positions and velocities pass only if they match the matrices** at every sample, for every tool.
   They have to be finite, and right to a billionth of how far and how fast the tool could go if none
-  of its steps canceled. A smaller error passes, so the check says little about an input that hardly
-  moves the tool within pi of zero, such as one in fine encoder counts.
+  of its steps canceled.
 - **Axes and spins have to match too.** Each entry of an axis has to be right to a billionth, and each
   spin to a billionth of how fast its joint could turn the tool if none of the turns canceled.
 - **The samples obey the gears.** The check works out each joint's net ratio to each input for itself,
@@ -181,4 +196,5 @@ right way in a chain with a turning joint or a fixed turn that isn't a right ang
 
 The code grows with a chain's length times the number of joints that move it. A chain of 100 free
 joints gives 10,000 lines at once, and one of 1,000 gives a million, in 3 seconds and 550 MB, with
-or without orientation.
+or without orientation. Each tool adds its own: a tool on each of 50 segments with crossing axes gives
+47,000 lines.

@@ -2,7 +2,6 @@
 //
 // Each sample is a pose and a speed for every joint. The speeds differ from sample to sample, so a
 // wrong or missing rate shows up in the tool's velocity. Spins are compared one at a time.
-import math { pi }
 import random
 import ./axes { by_axis }
 import ./code { Code }
@@ -11,6 +10,7 @@ import ./gears { Gears }
 import ./linear { Linear }
 import ./matrices { Point }
 import ./robot { JointId, Robot, Tool }
+import ./samples { Sample, Sampler, rounding_scale }
 
 pub type SampleCount = Int where it >= 1, "must be at least 1"
 
@@ -19,10 +19,6 @@ const tolerance = 1e-9
 
 // The samples are the same on every run, so a description always gets the same verdict.
 const seed = 1
-
-// Gears can make an angle so large that hundreds of joints, added to it one by one, would round it
-// off by more than the tolerance. Multiples of this add up exactly, as far as 2 million.
-const grain = 1.0 / 4_294_967_296.0
 
 pub type Quantity = position | velocity | x_axis | y_axis | z_axis | spin
 
@@ -54,20 +50,20 @@ pub spec fn passes(robot: Robot, formulas: Formulas, sample_count: Int) -> Bool 
   opaque
 
   tools = robot.tools()
-  gears = Gears(robot)
+  sampler = Sampler(robot, tools)
   formulas.tools.size == tools.size
     and (every at, tool in tools { formulas.tools[at].name == tool.name })
     and (every at, tool in tools {
       stays_inside(tool, linear.of_joints(robot), formulas.code, formulas.tools[at])
     })
     and every number in 0..sample_count {
-      all_agree(gears, tools, extents_of(gears, tools), formulas, rng_after(gears, number))
+      all_agree(sampler, tools, extents_of(sampler, tools), formulas, rng_after(sampler, number))
     }
 }
 
 // Whether every tool agrees with the matrices at the next sample that `rng` gives.
 spec fn all_agree(
-  gears: Gears,
+  sampler: Sampler,
   tools: [Tool],
   extents: [Extent],
   formulas: Formulas,
@@ -75,7 +71,7 @@ spec fn all_agree(
 ) -> Bool {
   opaque
 
-  if draw(gears, rng) returns sample and formulas.code.evaluate(sample.pose) returns values {
+  if sampler.draw(rng) returns sample and formulas.code.evaluate(sample.pose) returns values {
     extents.size == tools.size == formulas.tools.size and every at, tool in tools {
       agrees(tool, extents[at], sample, formulas.tools[at], values)
     }
@@ -155,9 +151,9 @@ spec fn is_within_a_billionth(found: Point, expected: Point, scale: F64) -> Bool
   }
 }
 
-spec fn rng_after(gears: Gears, sample_count: Int) -> random.Rng {
+spec fn rng_after(sampler: Sampler, sample_count: Int) -> random.Rng {
   if sample_count <= 0 { return random.new(seed) }
-  draw(gears, rng_after(gears, sample_count - 1)).rng
+  sampler.draw(rng_after(sampler, sample_count - 1)).rng
 }
 
 // Returns the largest error that it saw, measured as `tolerance` is.
@@ -178,16 +174,16 @@ pub fn verify(robot: Robot, formulas: Formulas, sample_count: SampleCount) -> F6
     refuse_outside_joints(robot, joint_values, tool, formulas.code, formulas.tools[at])
   }
 
-  gears = Gears(robot)
-  extents = extents_of(gears, tools)
+  sampler = Sampler(robot, tools)
+  extents = extents_of(sampler, tools)
   var rng = random.new(seed), worst = 0.0
   for number in 0..sample_count {
-    invariant rng == rng_after(gears, number)
+    invariant rng == rng_after(sampler, number)
     invariant every done in 0..number {
-      all_agree(gears, tools, extents, formulas, rng_after(gears, done))
+      all_agree(sampler, tools, extents, formulas, rng_after(sampler, done))
     }
 
-    worst = max(worst, compare_next_sample(gears, tools, extents, formulas, edit rng))
+    worst = max(worst, compare_next_sample(sampler, tools, extents, formulas, edit rng))
   }
 
   worst
@@ -219,36 +215,18 @@ fn joints_used(code: Code, derived: ToolFormulas) -> List<JointId> {
   joints + orientation.spins.map(spin => spin.joint)
 }
 
-// `rng` is where the next sample comes from.
-data Sample { pose: List<F64>, speeds: List<F64>, rng: random.Rng }
-
-fn draw(gears: Gears, take rng: random.Rng) -> Sample {
-  claim gears.are_obeyed_by(result.pose) and gears.are_obeyed_by(result.speeds)
-
-  pose = random_values(gears, edit rng)
-  speeds = random_values(gears, edit rng)
-  Sample { pose, speeds, rng }
-}
-
-// Gives each joint that isn't geared a value within pi of zero.
-fn random_values(gears: Gears, edit rng: random.Rng) -> List<F64> {
-  values = gears.by_joint.map(_ => (2.0 * rng.float() - 1.0) * pi)
-  if not gears.is_geared.has(true) { return values }
-  gears.apply(values.map(value => (value / grain).trunc() * grain))
-}
-
 fn compare_next_sample(
-  gears: Gears,
+  sampler: Sampler,
   tools: [Tool],
   extents: [Extent],
   formulas: Formulas,
   edit rng: random.Rng,
 ) -> F64 {
   require extents.size == tools.size == formulas.tools.size
-  claim if succeeds { all_agree(gears, tools, extents, formulas, old rng) }
-  claim rng == draw(gears, old rng).rng
+  claim if succeeds { all_agree(sampler, tools, extents, formulas, old rng) }
+  claim rng == sampler.draw(old rng).rng
 
-  sample = draw(gears, rng)
+  sample = sampler.draw(rng)
   rng = sample.rng
   values = formulas.code.evaluate(sample.pose)
   var worst = 0.0
@@ -371,9 +349,6 @@ fn Drive.spin(self, by_joint: [Point]) -> Point {
 
 fn Drive.top_spin(self) -> F64 { rounding_scale(@ratios.sum(((_, ratio)) => ratio.abs())) }
 
-// Below the smallest normal double, rounding errors stop shrinking with the number.
-fn rounding_scale(number: F64) -> F64 { max(number.abs(), F64.smallest_normal()) }
-
 fn drives_of(tool: Tool, gears: Gears) -> List<Drive> {
   if not tool.wants_orientation { return [] }
   var by_input = Map<JointId, List<(JointId, F64)>>()
@@ -388,12 +363,12 @@ fn drives_of(tool: Tool, gears: Gears) -> List<Drive> {
   by_input.keys().sorted().map(input => Drive { input, ratios: by_input[input] })
 }
 
-fn extents_of(gears: Gears, tools: [Tool]) -> List<Extent> {
-  bounds = joint_bounds(gears)
-  tools.map(tool => extent(tool, gears, bounds))
+fn extents_of(sampler: Sampler, tools: [Tool]) -> List<Extent> {
+  bounds = sampler.joint_bounds()
+  tools.map(tool => extent(tool, sampler, bounds))
 }
 
-fn extent(tool: Tool, gears: Gears, joint_bounds: [F64]) -> Extent {
+fn extent(tool: Tool, sampler: Sampler, joint_bounds: [F64]) -> Extent {
   var fixed_length = 0.0, sliding = 0.0, turning = 0.0
   for step in tool.chain {
     match (step.amount, step.motion) {
@@ -405,11 +380,8 @@ fn extent(tool: Tool, gears: Gears, joint_bounds: [F64]) -> Extent {
   }
 
   reach = fixed_length + sliding
-  top_speed = rounding_scale(sliding + turning * reach)
-  Extent { reach, top_speed, drives: drives_of(tool, gears) }
-}
 
-// The most that each joint's value or speed could be in a sample.
-fn joint_bounds(gears: Gears) -> List<F64> {
-  gears.by_joint.map(terms => pi * terms.sum(term => rounding_scale(term.ratio)))
+  // A rate's constant may be rounded off to nothing, and is then multiplied by stretched inputs.
+  top_speed = max(sliding + turning * reach, F64.smallest_normal() * sampler.magnification(tool))
+  Extent { reach, top_speed, drives: drives_of(tool, sampler.gears) }
 }

@@ -1,9 +1,12 @@
+import math { pi }
 import ./description
 import ./examples {
   arm, follow_gears, oriented_arm, random_description, random_robot, with_orientation,
 }
 
 fn verdict(robot: Robot) -> F64 { verify(robot, formulas.derive(robot), 20) }
+
+fn sampler_of(robot: Robot) -> Sampler { Sampler(robot, robot.tools()) }
 
 const polar = "move z 3, turning a about z, turning b about y, sliding c along z"
 
@@ -188,6 +191,24 @@ test "a ratio that's a millionth off is refused, however fine its input is" (pow
   expect verify(robot, stuck, 20) fails :disagrees("tip", :velocity, _, _)
 }
 
+test "right formulas pass where inputs would be stretched further than a double holds" {
+  gears = each(
+    "gear b = 2.3e-308 * m + 2.3e-308 * n, gear c = a",
+    "gear c = 2.3e-308 * m - 2.3e-308 * n, gear b = a",
+    "gear b = 1e-200 * m, gear c = 1e-200 * n",
+    "gear b = 1e-9 * m, gear c = a, gear n = 1e305 * m",
+  )
+  steps = "turning a about y, turning b about z, move x 1, sliding c along x"
+  robot =
+    oriented_arm("{steps}, link motors on base, turning m about z, turning n about z, {gears}")
+  var derived = formulas.derive(robot)
+  expect verify(robot, derived, 100) < 1e-13
+
+  // The rate of the free joint is still checked.
+  _ = derived.tools[0].rates.remove(0)
+  expect verify(robot, derived, 100) fails :disagrees("tip", :velocity, _, _)
+}
+
 // The largest size of an input's ratios to the joints in tools' chains.
 fn largest_ratio(robot: Robot, input: Size) -> F64 {
   var largest = 0.0
@@ -206,10 +227,10 @@ test "each input and its speed are sampled just widely enough to move some joint
   var rng = random.new(seed_value)
   text = random_description(seed_value).replace("2 * ", "2e-{rng.below(20)} * ")
   robot = description.parse(text.replace("1/2e", "1e"))
-  (gears, count) = (Gears(robot), robot.joints.size)
+  (sampler, count) = (sampler_of(robot), robot.joints.size)
   var furthest = List.filled(2 * count, 0.0)
   for _ in 0..200 {
-    sample = draw(gears, rng)
+    sample = sampler.draw(rng)
     rng = sample.rng
     for at, value in sample.pose + sample.speeds { furthest[at] = max(furthest[at], value.abs()) }
   }
@@ -297,24 +318,24 @@ test "formulas for tools that are missing, extra or misnamed are refused" {
 // The claims take the samples and the extents as they come, so these tests say what they are.
 test "samples move every joint over its whole range, each in its own way" {
   robot = arm(polar)
-  var rng = random.new(seed), samples = List<List<F64>>()
+  var rng = random.new(seed), drawn = List<List<F64>>()
   for _ in 0..100 {
-    sample = draw(Gears(robot), rng)
+    sample = sampler_of(robot).draw(rng)
     rng = sample.rng
-    samples.push(sample.pose + sample.speeds)
+    drawn.push(sample.pose + sample.speeds)
   }
 
-  expect Set.of(samples.flat_map(values => values.map(value => value.bits()))).size == 600
+  expect Set.of(drawn.flat_map(values => values.map(value => value.bits()))).size == 600
   for at in 0..6 {
-    expect samples.all(values => values[at].abs() <= pi)
-    for low in -3..3 { expect samples.any(values => values[at].floor() == F64(low)) }
+    expect drawn.all(values => values[at].abs() <= pi)
+    for low in -3..3 { expect drawn.any(values => values[at].floor() == F64(low)) }
   }
 }
 
 test "a tool's extent is what its own chain could add up to" {
   robot =
     arm("move x -3, turn y 40, turning a about z, sliding b along x, gear b = -2 * a, move y 1")
-  [limits] = extents_of(Gears(robot), robot.tools()) else panic("there's one tool")
+  [limits] = extents_of(sampler_of(robot), robot.tools()) else panic("there's one tool")
   expect limits.reach.is_near(4.0 + 2.0 * pi, 1e-12)
   expect limits.top_speed.is_near(2.0 * pi + pi * (4.0 + 2.0 * pi), 1e-12)
 }
@@ -347,7 +368,7 @@ test "a joint is never allowed for as going further than it can" (trains: Few<Fe
   }
 
   robot = arm(steps)
-  for joint, bound in joint_bounds(Gears(robot)) {
+  for joint, bound in sampler_of(robot).joint_bounds() {
     furthest = furthest_value(robot, joint)
     expect bound.is_near(furthest, 1e-12 * furthest)
   }
@@ -403,14 +424,21 @@ test "axes that are a millionth off are refused, whatever the unit of length" {
 }
 
 test "a tiny spin that's a millionth off is refused, beside large ones" {
-  steps = "{gimbal}, link motor on base, turning counts about z"
-  other = formulas.derive(oriented_arm("{steps}, gear b = 7.500008e-9 * counts"))
-  expect verify(oriented_arm("{steps}, gear b = 7.5e-9 * counts"), other, 20) fails :disagrees(
-    "tip",
-    :spin,
-    _,
-    _,
-  )
+  // An input in the chain isn't stretched, so the axes can't show this.
+  is_in_chain = each(true, false)
+  place = if is_in_chain {
+    "sliding counts along z"
+  } else {
+    "link motor on base, turning counts about z"
+  }
+
+  robot = oriented_arm("{gimbal}, {place}, gear b = 7.5e-9 * counts")
+  other = formulas.derive(oriented_arm("{gimbal}, {place}, gear b = 7.500008e-9 * counts"))
+  if is_in_chain {
+    expect verify(robot, other, 20) fails :disagrees("tip", :spin, _, _)
+  } else {
+    expect verify(robot, other, 20) fails :disagrees("tip", :x_axis, _, _)
+  }
 }
 
 test "a sliding joint may only spin the tool through its gears" {

@@ -882,6 +882,24 @@ test "a snake gets the same header through a train of gears as straight from its
   })
 }
 
+test "an input in encoder counts gets its header" with scenarios {
+  robot = """
+    link motor on base
+      turning counts about z
+    tool tip on base
+      turning shoulder about z
+      move x 0.4
+      turning elbow about z
+      move x 0.25
+    gear elbow = 7.5e-9 * counts
+    """
+  with_tool(() => {
+    header = run_command("", input: robot).stdout
+    expect header.contains("#define JOINTGEN_arm_1506BF2F_H\n")
+    expect header.contains("    const double t1 = 7.5e-9 * in->q_counts + in->q_shoulder;\n")
+  })
+}
+
 test "a subtraction may leave just a tiny ratio" with scenarios {
   robot = """
     link l on base

@@ -1,0 +1,93 @@
+// Chooses the poses and speeds at which formulas are checked.
+import math { pi }
+import random
+import ./gears { Gears, Term }
+import ./robot { Motion, Robot, Tool }
+
+// Gears can make an angle so large that hundreds of joints, added to it one by one, would round it
+// off by more than the check allows. Multiples of this add up exactly, as far as 2 million.
+const grain = 1.0 / 4_294_967_296.0
+
+// This leaves room for formulas that add up inputs before they scale them, as in k * (a + b).
+const max_stretch = F64.max_value() / 4096.0
+
+// Each input is sampled within pi times its stretch. One in encoder counts needs a large stretch,
+// or its joints would hardly move, and a wrong ratio wouldn't show.
+pub type Sampler { pub readonly gears: Gears, stretches: List<F64> }
+
+// `rng` is where the next sample comes from.
+pub data Sample { pose: List<F64>, speeds: List<F64>, rng: random.Rng }
+
+pub fn Sampler.new(robot: Robot, tools: [Tool]) -> Sampler {
+  claim identical(result.gears, Gears(robot))
+
+  gears = Gears(robot)
+  var sampler = Sampler { stretches: stretches_for(gears, tools), gears }
+
+  // A double has to hold the product of two stretches, too.
+  if tools.any(tool => sampler.magnification(tool) > max_stretch) {
+    for edit stretch in sampler.stretches { stretch = min(stretch, max_stretch.sqrt()) }
+  }
+
+  sampler
+}
+
+// Stretches an input until its largest ratio to a joint in a tool's chain moves that joint by pi.
+fn stretches_for(gears: Gears, tools: [Tool]) -> List<F64> {
+  var largest = List<F64?>.filled(gears.by_joint.size, none)
+  for tool in tools {
+    for term in terms_of(gears, tool, :turn) + terms_of(gears, tool, :slide) {
+      edit size = largest[Int(term.input)]
+      size = max(size else 0.0, term.ratio.abs())
+    }
+  }
+
+  largest.map(size => if size is some(ratio) { (1.0 / ratio).clamp(1.0, max_stretch) } else { 1.0 })
+}
+
+// Returns the terms of all the joints in a tool's chain that move in this way.
+fn terms_of(gears: Gears, tool: Tool, motion: Motion) -> List<Term> {
+  var terms = List<Term>()
+  for step in tool.chain {
+    if step.motion == motion and step.amount is :joint(id) { terms.extend(gears.by_joint[Int(id)]) }
+  }
+
+  terms
+}
+
+// In a tool's velocity, one input's speed turns another's slide, so their stretches multiply.
+pub fn Sampler.magnification(self, tool: Tool) -> F64 {
+  @widest_stretch(tool, :turn) * @widest_stretch(tool, :slide)
+}
+
+fn Sampler.widest_stretch(self, tool: Tool, motion: Motion) -> F64 {
+  var widest = 1.0
+  for term in terms_of(@gears, tool, motion) { widest = max(widest, @stretches[Int(term.input)]) }
+  widest
+}
+
+pub fn Sampler.draw(self, take rng: random.Rng) -> Sample {
+  claim @gears.are_obeyed_by(result.pose) and @gears.are_obeyed_by(result.speeds)
+
+  pose = @random_values(edit rng)
+  speeds = @random_values(edit rng)
+  Sample { pose, speeds, rng }
+}
+
+fn Sampler.random_values(self, edit rng: random.Rng) -> List<F64> {
+  has_gears = @gears.is_geared.has(true)
+  @gears.apply(@stretches.map(stretch => {
+    value = (2.0 * rng.float() - 1.0) * pi
+    if has_gears { (value / grain).trunc() * grain * stretch } else { value }
+  }))
+}
+
+// The most that each joint's value or speed could be in a sample.
+pub fn Sampler.joint_bounds(self) -> List<F64> {
+  @gears.by_joint.map(terms => {
+    pi * terms.sum(term => rounding_scale(term.ratio) * @stretches[Int(term.input)])
+  })
+}
+
+// Below the smallest normal double, rounding errors stop shrinking with the number.
+pub fn rounding_scale(number: F64) -> F64 { max(number.abs(), F64.smallest_normal()) }
