@@ -942,3 +942,27 @@ test "a subtraction may leave just a tiny ratio" with scenarios {
     """
   with_tool(() => expect_header(robot, "BA4639BD", code))
 }
+
+test "a CR or a form feed in the middle of a line is refused, with or without --comments"
+    with scenarios {
+  option = each("--comments", "")
+  (line_break, name) = each(("\r", "CR"), ("\u{c}", "a form feed"))
+  message = "a line has to end with LF, and not just {name}"
+  before_comment =
+    "tool t on base\nturning a about z{line_break}# the next joint\nturning b about z\nmove x 1\n"
+  with_tool(() => {
+    expect run_command(option, input: before_comment)
+      == CommandResult { exit_code: 1, stderr: "jointgen: line 2: {message}\n" }
+    expect run_command(option, input: "tool t on base\nturning a about z\nmove x{line_break}1\n")
+      == CommandResult { exit_code: 1, stderr: "jointgen: line 3: {message}\n" }
+  })
+}
+
+test "at either end of a line, they're harmless" with scenarios {
+  robot = "\u{c}# Page two\ntool tip on base\r\r\n\u{c}\n"
+    + "\u{c}turning a about z  # 0 faces the table\u{c}\nmove x 0.25 \r \n"
+  code = one_joint_code("0.25")
+    .replace("arm_", "left_")
+    .replace("// radians", "// radians: 0 faces the table")
+  with_tool(() => expect_header(robot, "347E9B3E", code, name: "left", arguments: "--comments"))
+}
