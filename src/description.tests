@@ -84,6 +84,33 @@ test "a step is comment only if nothing that ends a line comes between it and th
   }
 }
 
+test "a line break is refused just if it's inside its line, and else is read as an editor shows it" (
+  seed: u32,
+  place: u8,
+) {
+  var lines = random_description(seed).lines().map(line => "{line}")
+  at = Int(place) % lines.size
+  if each(false, true) { lines.insert(at, "") }
+  line = "  {lines[at]}{each(" ", " # a note \t")}"
+  line_break = each("\r", "\u{c}")
+  for cut in 0..=line.size {
+    (before, after) = (line.first_bytes(cut), line.last_bytes(line.size - cut))
+    lines[at] = "{before}{line_break}{after}"
+    text = lines.join("\n")
+    if before.is_blank() or after.is_blank() {
+      expect parse(text, keeps_comments: true)
+        == parse(text.replace(line_break, "\n"), keeps_comments: true)
+    } else {
+      expect refusal(text).starts_with("{at + 1}: a line has to end with LF")
+    }
+  }
+}
+
+test "no line break of any kind can bring a comment up to the line before it" {
+  line_break = each("\r", "\u{b}", "\u{c}", "\u{85}", "\u{2028}", "\u{2029}")
+  expect refusal("tool t on base{line_break}{each("# the next joint", " #")}").starts_with("1: ")
+}
+
 // Returns the comment that's kept from a tool's line that has this ending.
 fn kept_comment(ending: Str) -> Text? {
   parse("tool t on base{ending}", keeps_comments: true).links[0].comment
