@@ -62,8 +62,9 @@
   A double limits that to 1.4e305. If a tool has a turn and a slide whose inputs would be widened by
   factors that multiply to over 4e304, the limit for all inputs is 7e152.
 - A robot with no joints gets a function that takes only `out`.
-- Lines end with LF or CR LF. Any other line break in the middle of a comment is a mistake: a lone CR,
-  a vertical tab, a form feed, U+0085, U+2028 or U+2029.
+- Lines end with LF or CR LF. Any other line break is a mistake if its line has more than white space
+  both before and after it, counting any comment: a lone CR, a form feed, a vertical tab, U+0085, U+2028
+  or U+2029. Elsewhere a CR or a form feed is harmless, and the other four only at a comment's end.
 - A line's comment is all that follows its first `#`, less the white space at both ends. That's
   Unicode's white space, so it includes a no-break space. If nothing is left, there's no comment.
 - `--comments` copies the text as it's written, on one line however long. Each byte that isn't UTF-8

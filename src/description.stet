@@ -35,11 +35,11 @@ data Gear { line: Int, drivers: List<(Text, Ratio)> }
 pub fn parse(text: Str, keeps_comments: Bool = false) -> Robot {
   var reader = Reader {}
   for index, line in text.trim_prefix("\u{feff}").lines() {
-    (statement, comment) = line.cut('#')
-    if comment is some(rest) and hidden_break(rest) is some(name) {
+    if hidden_break(line) is some(name) {
       fail Mistake { line: index + 1, message: "a line has to end with LF, and not just {name}" }
     }
 
+    (statement, comment) = line.cut('#')
     var input = scan.new(statement)
     if input.skip_to_token() is none { continue }
     kept = if keeps_comments { comment_text(comment) } else { none }
@@ -57,7 +57,8 @@ pub fn parse(text: Str, keeps_comments: Bool = false) -> Robot {
   robot
 }
 
-// An editor may show these as line breaks, and a comment would then hide the steps after one.
+// An editor may show these as line breaks. A comment would then hide the steps after one, or land
+// on the joint before one.
 table break_name(character: Char) -> Str? {
   '\r'       => "CR"
   '\u{b}'    => "a vertical tab"
@@ -68,12 +69,10 @@ table break_name(character: Char) -> Str? {
   else       => none
 }
 
-// Names a line break in a comment, if there's text after it.
-fn hidden_break(comment: Str) -> Text? {
-  var found: Str? = none
-  for character in comment.chars {
-    if found is some(name) and not character.is_space() { return name }
-    found = found else break_name(character)
+// Names a line break that has more than white space on both sides of it.
+fn hidden_break(line: Str) -> Text? {
+  for character in unicode.trim(line).chars {
+    if break_name(character) is some(name) { return name }
   }
 
   none
