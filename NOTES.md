@@ -4,8 +4,8 @@
 - Should rule 2 give way to rule 13 where the C itself loses its digits? It adds up an angle one input
   at a time, and rounds each sum. After `gear m = 299000 * a`, take 300 pairs of joints about the same
   axis, geared as in `k = 0.68 * j`, with orientation. That's under the limit, but the C is over a
-  billionth off at a sample, so for now it's refused. It takes a ratio near the limit and some 50 or
-  more inputs with fractional ratios, all in one angle. The other choice is a looser check there.
+  billionth off at a sample, so for now it's refused. It takes a very large ratio and dozens of inputs
+  with fractional ratios, all in one angle. The other choice is a looser check there.
 - Is a CRC-32 enough for rule 12? Two different headers with one name get the same guard about once
   in 4 billion pairs, and C then skips the second. The guard's form leaves no room for more digits.
 
@@ -67,8 +67,8 @@
   or U+2029. Elsewhere a CR or a form feed is harmless, and the other four only at a comment's end.
 - A line's comment is all that follows its first `#`, less the white space at both ends. That's
   Unicode's white space, so it includes a no-break space. If nothing is left, there's no comment.
-- `--comments` copies the text as it's written, on one line however long. Each byte that isn't UTF-8
-  becomes one U+FFFD.
+- `--comments` copies the text as it's written, on one line however long, and even with a U+202E that
+  GCC warns of. Each byte that isn't UTF-8 becomes one U+FFFD.
 - A copied comment that ends in `\` or `??/` gets ` //` after it. So does one where only spaces and
   control characters follow those, since GCC looks past a NUL there.
 - Only one mistake is reported: the first line that can't be read, or else a gear with an unknown

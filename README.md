@@ -120,10 +120,10 @@ The check can still miss:
   input that's in a chain itself has a ratio of 1 there. With `counts` in the chain and
   `gear elbow = 7.5e-9 * counts`, positions and rates whose ratio is 5% off can pass. Spins, if you ask
   for orientation, would show it.
-- **A wrong ratio that's too small for a double to make up for,** which NOTES.md has the limits of.
+- **A wrong ratio that's too small for a double to make up for,** such as 1e-320. NOTES.md has the limits.
 - **Any error under a billionth** of how far or how fast the tool could go. That counts each slide's
   sampled travel, so it can hide a mistake in a length that's tiny beside pi.
-- **An error that only shows at other poses.** The C is checked only at the samples.
+- **An error that only shows at other poses** than the samples.
 
 ## How sure it is
 
@@ -140,6 +140,7 @@ About the check:
   spin to a billionth of how fast its joint could turn the tool if none of the turns canceled.
 - **The samples obey the gears.** The check works out each joint's net ratio to each input for itself,
   in exact fractions. A geared joint's sample is the sum of the inputs times those ratios, in doubles.
+  Turning a fraction into a double is only tested.
 
 The check's other numbers are only tested. That covers choosing the inputs' samples, evaluating the
 formulas, getting the expected values from the matrices, and working out how far and how fast a tool
