@@ -40,8 +40,12 @@ Each step is in the frame that the steps before it leave. An axis is `x`, `y`, `
 
 Gears may go through any number of other gears, since only the net ratios matter. Add up the sizes of
 the net ratios from all the inputs to one tool's turning joints. If that's over 300,000, the angles may
-lose so many digits that right formulas are refused, with exit code 3. NOTES.md's first question has
-the one known exception below that limit.
+lose so many digits that right formulas are refused, with exit code 3.
+
+Code that disagrees with the matrices is never printed, even under that limit. So the limit gives way
+where the C itself loses its digits, by adding many inputs with fractional ratios to one very large
+angle. For example, take a tool with orientation, `gear m = 299000 * a`, and then 300 pairs of joints
+about the same axis, each geared as in `k = 0.68 * j`. Its C is over a billionth off, and is refused.
 
 ## Using the code
 
