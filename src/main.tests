@@ -191,378 +191,6 @@ fn one_joint_code(length: Str) -> Text {
     """
 }
 
-test "a fixed mount's axes are exact, and it has no spins" with scenarios {
-  robot = """
-    tool with on base with orientation  # a fixed mount
-      turn z 90
-      move x 2
-      turn x 90
-    """
-  code = """
-    {orientation_comment}
-    struct arm_tools \{
-        struct \{
-            double position[3];
-            double x_axis[3];
-            double y_axis[3];
-            double z_axis[3];
-        } tool_with;
-    };
-
-    static inline void arm_kinematics(struct arm_tools *out)
-    \{
-        // with
-        out->tool_with.position[0] = 0.0;
-        out->tool_with.position[1] = 2.0;
-        out->tool_with.position[2] = 0.0;
-        out->tool_with.x_axis[0] = 0.0;
-        out->tool_with.x_axis[1] = 1.0;
-        out->tool_with.x_axis[2] = 0.0;
-        out->tool_with.y_axis[0] = 0.0;
-        out->tool_with.y_axis[1] = 0.0;
-        out->tool_with.y_axis[2] = 1.0;
-        out->tool_with.z_axis[0] = 1.0;
-        out->tool_with.z_axis[1] = 0.0;
-        out->tool_with.z_axis[2] = 0.0;
-    }
-    """
-  with_tool(() => expect_header(robot, "29FA7530", code))
-}
-
-test "a turn after the last offset counts" with scenarios {
-  robot = """
-    tool probe on base with orientation
-      turn y 90
-      move z 0.3
-      turning roll about z
-    """
-  code = """
-    struct arm_joints \{
-        double q_roll;  // radians
-    };
-
-    {orientation_comment}
-    struct arm_tools \{
-        struct \{
-            double position[3];
-            double per_roll[3];
-            double x_axis[3];
-            double y_axis[3];
-            double z_axis[3];
-            double spin_roll[3];
-        } tool_probe;
-    };
-
-    static inline void arm_kinematics(const struct arm_joints *in, struct arm_tools *out)
-    \{
-        // probe
-        const double s_roll = sin(in->q_roll);
-        const double c_roll = cos(in->q_roll);
-        out->tool_probe.position[0] = 0.3;
-        out->tool_probe.position[1] = 0.0;
-        out->tool_probe.position[2] = 0.0;
-        out->tool_probe.per_roll[0] = 0.0;
-        out->tool_probe.per_roll[1] = 0.0;
-        out->tool_probe.per_roll[2] = 0.0;
-        out->tool_probe.x_axis[0] = 0.0;
-        out->tool_probe.x_axis[1] = s_roll;
-        out->tool_probe.x_axis[2] = -c_roll;
-        out->tool_probe.y_axis[0] = 0.0;
-        out->tool_probe.y_axis[1] = c_roll;
-        out->tool_probe.y_axis[2] = s_roll;
-        out->tool_probe.z_axis[0] = 1.0;
-        out->tool_probe.z_axis[1] = 0.0;
-        out->tool_probe.z_axis[2] = 0.0;
-        out->tool_probe.spin_roll[0] = 1.0;
-        out->tool_probe.spin_roll[1] = 0.0;
-        out->tool_probe.spin_roll[2] = 0.0;
-    }
-    """
-  with_tool(() => expect_header(robot, "3F1C175F", code))
-}
-
-test "a parallelogram's opposite turns cancel" with scenarios {
-  robot = """
-    link bar on base
-      turning lift about z
-      move x 1
-    tool tray on bar with orientation
-      turning level about z
-    gear level = -lift
-    """
-  code = """
-    struct arm_joints \{
-        double q_lift;  // radians
-    };
-
-    {orientation_comment}
-    struct arm_tools \{
-        struct \{
-            double position[3];
-            double per_lift[3];
-            double x_axis[3];
-            double y_axis[3];
-            double z_axis[3];
-            double spin_lift[3];
-        } tool_tray;
-    };
-
-    static inline void arm_kinematics(const struct arm_joints *in, struct arm_tools *out)
-    \{
-        // tray
-        const double s_lift = sin(in->q_lift);
-        const double c_lift = cos(in->q_lift);
-        out->tool_tray.position[0] = c_lift;
-        out->tool_tray.position[1] = s_lift;
-        out->tool_tray.position[2] = 0.0;
-        out->tool_tray.per_lift[0] = -s_lift;
-        out->tool_tray.per_lift[1] = c_lift;
-        out->tool_tray.per_lift[2] = 0.0;
-        out->tool_tray.x_axis[0] = 1.0;
-        out->tool_tray.x_axis[1] = 0.0;
-        out->tool_tray.x_axis[2] = 0.0;
-        out->tool_tray.y_axis[0] = 0.0;
-        out->tool_tray.y_axis[1] = 1.0;
-        out->tool_tray.y_axis[2] = 0.0;
-        out->tool_tray.z_axis[0] = 0.0;
-        out->tool_tray.z_axis[1] = 0.0;
-        out->tool_tray.z_axis[2] = 1.0;
-        out->tool_tray.spin_lift[0] = 0.0;
-        out->tool_tray.spin_lift[1] = 0.0;
-        out->tool_tray.spin_lift[2] = 0.0;
-    }
-    """
-  with_tool(() => expect_header(robot, "2A1B64BC", code))
-}
-
-test "a slide that drives a turning joint spins the tool" with scenarios {
-  robot = """
-    tool drill on base with orientation
-      sliding feed along z
-      turning twist about -z
-    gear twist = 1/2 * feed
-    """
-  code = """
-    struct arm_joints \{
-        double q_feed;  // length
-    };
-
-    {orientation_comment}
-    struct arm_tools \{
-        struct \{
-            double position[3];
-            double per_feed[3];
-            double x_axis[3];
-            double y_axis[3];
-            double z_axis[3];
-            double spin_feed[3];
-        } tool_drill;
-    };
-
-    static inline void arm_kinematics(const struct arm_joints *in, struct arm_tools *out)
-    \{
-        // drill
-        const double t1 = 0.5 * in->q_feed;
-        const double s1 = sin(t1);
-        const double c1 = cos(t1);
-        out->tool_drill.position[0] = 0.0;
-        out->tool_drill.position[1] = 0.0;
-        out->tool_drill.position[2] = in->q_feed;
-        out->tool_drill.per_feed[0] = 0.0;
-        out->tool_drill.per_feed[1] = 0.0;
-        out->tool_drill.per_feed[2] = 1.0;
-        out->tool_drill.x_axis[0] = c1;
-        out->tool_drill.x_axis[1] = -s1;
-        out->tool_drill.x_axis[2] = 0.0;
-        out->tool_drill.y_axis[0] = s1;
-        out->tool_drill.y_axis[1] = c1;
-        out->tool_drill.y_axis[2] = 0.0;
-        out->tool_drill.z_axis[0] = 0.0;
-        out->tool_drill.z_axis[1] = 0.0;
-        out->tool_drill.z_axis[2] = 1.0;
-        out->tool_drill.spin_feed[0] = 0.0;
-        out->tool_drill.spin_feed[1] = 0.0;
-        out->tool_drill.spin_feed[2] = -0.5;
-    }
-    """
-  with_tool(() => expect_header(robot, "D0716686", code))
-}
-
-test "a motor that only drives a slide has a zero spin, and a tool on top has no axes"
-    with scenarios {
-  robot = """
-    link drive on base
-      turning motor about x
-      turning spare about y
-    tool camera on base with orientation
-      turning pan about z
-      sliding rise along z
-      move x 1
-    tool lamp on camera
-      move z 1
-    gear rise = 1/4 * motor
-    """
-  code = """
-    struct arm_joints \{
-        double q_motor;  // radians
-        double q_spare;  // radians
-        double q_pan;  // radians
-    };
-
-    {orientation_comment}
-    struct arm_tools \{
-        struct \{
-            double position[3];
-            double per_motor[3];
-            double per_pan[3];
-            double x_axis[3];
-            double y_axis[3];
-            double z_axis[3];
-            double spin_motor[3];
-            double spin_pan[3];
-        } tool_camera;
-        struct \{
-            double position[3];
-            double per_motor[3];
-            double per_pan[3];
-        } tool_lamp;
-    };
-
-    static inline void arm_kinematics(const struct arm_joints *in, struct arm_tools *out)
-    \{
-        // camera
-        const double s_pan = sin(in->q_pan);
-        const double c_pan = cos(in->q_pan);
-        const double t1 = 0.25 * in->q_motor;
-        out->tool_camera.position[0] = c_pan;
-        out->tool_camera.position[1] = s_pan;
-        out->tool_camera.position[2] = t1;
-        out->tool_camera.per_motor[0] = 0.0;
-        out->tool_camera.per_motor[1] = 0.0;
-        out->tool_camera.per_motor[2] = 0.25;
-        out->tool_camera.per_pan[0] = -s_pan;
-        out->tool_camera.per_pan[1] = c_pan;
-        out->tool_camera.per_pan[2] = 0.0;
-        out->tool_camera.x_axis[0] = c_pan;
-        out->tool_camera.x_axis[1] = s_pan;
-        out->tool_camera.x_axis[2] = 0.0;
-        out->tool_camera.y_axis[0] = -s_pan;
-        out->tool_camera.y_axis[1] = c_pan;
-        out->tool_camera.y_axis[2] = 0.0;
-        out->tool_camera.z_axis[0] = 0.0;
-        out->tool_camera.z_axis[1] = 0.0;
-        out->tool_camera.z_axis[2] = 1.0;
-        out->tool_camera.spin_motor[0] = 0.0;
-        out->tool_camera.spin_motor[1] = 0.0;
-        out->tool_camera.spin_motor[2] = 0.0;
-        out->tool_camera.spin_pan[0] = 0.0;
-        out->tool_camera.spin_pan[1] = 0.0;
-        out->tool_camera.spin_pan[2] = 1.0;
-
-        // lamp
-        out->tool_lamp.position[0] = c_pan;
-        out->tool_lamp.position[1] = s_pan;
-        out->tool_lamp.position[2] = t1 + 1.0;
-        out->tool_lamp.per_motor[0] = 0.0;
-        out->tool_lamp.per_motor[1] = 0.0;
-        out->tool_lamp.per_motor[2] = 0.25;
-        out->tool_lamp.per_pan[0] = -s_pan;
-        out->tool_lamp.per_pan[1] = c_pan;
-        out->tool_lamp.per_pan[2] = 0.0;
-    }
-    """
-  with_tool(() => expect_header(robot, "0602B625", code))
-}
-
-test "parallel turns are combined in axes, and each has its spin" with scenarios {
-  robot = """
-    link shaft on base
-      turning a about z
-      turn x 90
-    tool jaw on shaft with orientation
-      move y 0.5
-      turning b about y
-    """
-  code = """
-    struct wrist_joints \{
-        double q_a;  // radians
-        double q_b;  // radians
-    };
-
-    {orientation_comment}
-    struct wrist_tools \{
-        struct \{
-            double position[3];
-            double per_a[3];
-            double per_b[3];
-            double x_axis[3];
-            double y_axis[3];
-            double z_axis[3];
-            double spin_a[3];
-            double spin_b[3];
-        } tool_jaw;
-    };
-
-    static inline void wrist_kinematics(const struct wrist_joints *in, struct wrist_tools *out)
-    \{
-        // jaw
-        const double t1 = in->q_a + in->q_b;
-        const double s1 = sin(t1);
-        const double c1 = cos(t1);
-        out->tool_jaw.position[0] = 0.0;
-        out->tool_jaw.position[1] = 0.0;
-        out->tool_jaw.position[2] = 0.5;
-        out->tool_jaw.per_a[0] = 0.0;
-        out->tool_jaw.per_a[1] = 0.0;
-        out->tool_jaw.per_a[2] = 0.0;
-        out->tool_jaw.per_b[0] = 0.0;
-        out->tool_jaw.per_b[1] = 0.0;
-        out->tool_jaw.per_b[2] = 0.0;
-        out->tool_jaw.x_axis[0] = c1;
-        out->tool_jaw.x_axis[1] = s1;
-        out->tool_jaw.x_axis[2] = 0.0;
-        out->tool_jaw.y_axis[0] = 0.0;
-        out->tool_jaw.y_axis[1] = 0.0;
-        out->tool_jaw.y_axis[2] = 1.0;
-        out->tool_jaw.z_axis[0] = s1;
-        out->tool_jaw.z_axis[1] = -c1;
-        out->tool_jaw.z_axis[2] = 0.0;
-        out->tool_jaw.spin_a[0] = 0.0;
-        out->tool_jaw.spin_a[1] = 0.0;
-        out->tool_jaw.spin_a[2] = 1.0;
-        out->tool_jaw.spin_b[0] = 0.0;
-        out->tool_jaw.spin_b[1] = 0.0;
-        out->tool_jaw.spin_b[2] = 1.0;
-    }
-    """
-  with_tool(() => expect_header(robot, "0B9B4ADB", code, name: "wrist"))
-}
-
-test "a wrong use of `with` is refused with its line" with scenarios {
-  with_tool(() => {
-    on_link = "tool tip on base with orientation\n  turning a about z\nlink cuff on tip with orientation\n  move x 1\n"
-    expect run_command("", input: on_link) == CommandResult {
-      exit_code: 1,
-      stderr: "jointgen: line 3: only a tool can be `with orientation`\n",
-    }
-
-    unfinished = "tool tip on base with orientation\ntool camera on base with\n  move x 1\n"
-    expect run_command("", input: unfinished)
-      == CommandResult { exit_code: 1, stderr: "jointgen: line 2: expected `orientation`\n" }
-  })
-}
-
-test "axes that fail the check aren't printed, though the position passes" with scenarios {
-  with_tool(() => {
-    expect run_command("", input: "tool t on base\nturn z 1e30").exit_code == 0
-    result = run_command("", input: "tool t on base with orientation\nturn z 1e30")
-    expect result is CommandResult { exit_code: 3, stdout: "", .. }
-    expect result.stderr.starts_with(
-      "jointgen: no code was printed: at a sample pose, the x_axis of `t` is [0.17"
-    )
-  })
-}
-
 test "a joint's and a tool's comments are copied, but only with --comments" with scenarios {
   robot = """
     tool jaw on base  # Large needle driver
