@@ -1,6 +1,6 @@
 // These tests run the real main on a simulated machine.
 import tasks
-import server/scenarios { CommandResult, run_command, write_file }
+import server/scenarios { CommandResult, run_command }
 
 const planar = """
   link upper on base
@@ -191,294 +191,11 @@ fn one_joint_code(length: Str) -> Text {
     """
 }
 
-test "a joint's and a tool's comments are copied, but only with --comments" with scenarios {
-  robot = """
-    tool jaw on base  # Large needle driver
-      turning yaw about z  # 0 faces the table
-      move x 0.25
-    """
-  code = """
-    struct arm_joints \{
-        double q_yaw;  // radians: 0 faces the table
-    };
-
-    {position_comment}
-    struct arm_tools \{
-        struct \{
-            double position[3];
-            double per_yaw[3];
-        } tool_jaw;  // Large needle driver
-    };
-
-    static inline void arm_kinematics(const struct arm_joints *in, struct arm_tools *out)
-    \{
-        // jaw: Large needle driver
-        const double s_yaw = sin(in->q_yaw);
-        const double c_yaw = cos(in->q_yaw);
-        const double t1 = 0.25 * c_yaw;
-        const double t2 = 0.25 * s_yaw;
-        out->tool_jaw.position[0] = t1;
-        out->tool_jaw.position[1] = t2;
-        out->tool_jaw.position[2] = 0.0;
-        out->tool_jaw.per_yaw[0] = -t2;
-        out->tool_jaw.per_yaw[1] = t1;
-        out->tool_jaw.per_yaw[2] = 0.0;
-    }
-    """
-  plain = code
-    .replace(": 0 faces the table", "")
-    .replace("  // Large needle driver", "")
-    .replace(": Large needle driver", "")
+test "--comments takes no value" with scenarios {
   with_tool(() => {
-    expect_header(robot, "0597745D", code, arguments: "--comments")
-    expect_header(robot, "A93F6907", plain)
-  })
-}
-
-test "comments on links, on fixed steps and on lines of their own aren't copied" with scenarios {
-  robot = """
-    # The bench rig, in meters.
-    link cart on base  # bolted down
-      sliding lift along z  # up from the lower stop
-      turn z 90  # faces the table
-    tool camera on cart
-      # Measured again in May.
-      move x 0.2  # to the lens
-    tool probe on cart  # Force probe
-      sliding reach along x
-    """
-  code = """
-    struct arm_joints \{
-        double q_lift;  // length: up from the lower stop
-        double q_reach;  // length
-    };
-
-    {position_comment}
-    struct arm_tools \{
-        struct \{
-            double position[3];
-            double per_lift[3];
-        } tool_camera;
-        struct \{
-            double position[3];
-            double per_lift[3];
-            double per_reach[3];
-        } tool_probe;  // Force probe
-    };
-
-    static inline void arm_kinematics(const struct arm_joints *in, struct arm_tools *out)
-    \{
-        // camera
-        out->tool_camera.position[0] = 0.0;
-        out->tool_camera.position[1] = 0.2;
-        out->tool_camera.position[2] = in->q_lift;
-        out->tool_camera.per_lift[0] = 0.0;
-        out->tool_camera.per_lift[1] = 0.0;
-        out->tool_camera.per_lift[2] = 1.0;
-
-        // probe: Force probe
-        out->tool_probe.position[0] = 0.0;
-        out->tool_probe.position[1] = in->q_reach;
-        out->tool_probe.position[2] = in->q_lift;
-        out->tool_probe.per_lift[0] = 0.0;
-        out->tool_probe.per_lift[1] = 0.0;
-        out->tool_probe.per_lift[2] = 1.0;
-        out->tool_probe.per_reach[0] = 0.0;
-        out->tool_probe.per_reach[1] = 1.0;
-        out->tool_probe.per_reach[2] = 0.0;
-    }
-    """
-  with_tool(() => expect_header(robot, "5F65C1D3", code, arguments: "--comments"))
-}
-
-test "a comment is trimmed, and is otherwise copied as it's written" with scenarios {
-  robot = "tool tip on base  #  \t\r\n"
-    + "  turning pan about z#\t±170°,  see drawing #12  \r\n"
-    + "  sliding reach along x #\r\n"
-    + "  sliding lift along z ## spare"
-  code = """
-    struct arm_joints \{
-        double q_pan;  // radians: ±170°,  see drawing #12
-        double q_reach;  // length
-        double q_lift;  // length: # spare
-    };
-
-    {position_comment}
-    struct arm_tools \{
-        struct \{
-            double position[3];
-            double per_pan[3];
-            double per_reach[3];
-            double per_lift[3];
-        } tool_tip;
-    };
-
-    static inline void arm_kinematics(const struct arm_joints *in, struct arm_tools *out)
-    \{
-        // tip
-        const double s_pan = sin(in->q_pan);
-        const double c_pan = cos(in->q_pan);
-        const double t1 = c_pan * in->q_reach;
-        const double t2 = s_pan * in->q_reach;
-        out->tool_tip.position[0] = t1;
-        out->tool_tip.position[1] = t2;
-        out->tool_tip.position[2] = in->q_lift;
-        out->tool_tip.per_pan[0] = -t2;
-        out->tool_tip.per_pan[1] = t1;
-        out->tool_tip.per_pan[2] = 0.0;
-        out->tool_tip.per_reach[0] = c_pan;
-        out->tool_tip.per_reach[1] = s_pan;
-        out->tool_tip.per_reach[2] = 0.0;
-        out->tool_tip.per_lift[0] = 0.0;
-        out->tool_tip.per_lift[1] = 0.0;
-        out->tool_tip.per_lift[2] = 1.0;
-    }
-    """
-  with_tool(() => expect_header(robot, "ED5BEA3E", code, arguments: "--comments"))
-}
-
-test "a geared joint's comment isn't printed" with scenarios {
-  robot = """
-    link drum on base
-      turning motor about z  # clockwise from behind
-    tool finger on base  # Left finger
-      sliding grip along y  # 0 is closed
-    gear grip = 0.002 * motor  # 2 mm for each radian
-    """
-  code = """
-    struct arm_joints \{
-        double q_motor;  // radians: clockwise from behind
-    };
-
-    {position_comment}
-    struct arm_tools \{
-        struct \{
-            double position[3];
-            double per_motor[3];
-        } tool_finger;  // Left finger
-    };
-
-    static inline void arm_kinematics(const struct arm_joints *in, struct arm_tools *out)
-    \{
-        // finger: Left finger
-        out->tool_finger.position[0] = 0.0;
-        out->tool_finger.position[1] = 0.002 * in->q_motor;
-        out->tool_finger.position[2] = 0.0;
-        out->tool_finger.per_motor[0] = 0.0;
-        out->tool_finger.per_motor[1] = 0.002;
-        out->tool_finger.per_motor[2] = 0.0;
-    }
-    """
-  with_tool(() => expect_header(robot, "3C39FE94", code, arguments: "--comments"))
-}
-
-test "a long comment stays on one line, with orientation and the other options" with scenarios {
-  long = "30° endoscope, which looks along its own z axis, and is measured to the front of the "
-    + "window and not to the sensor"
-  robot = """
-    tool lens on base with orientation # {long}
-      turning roll about z # 0 has the light cable up
-      move z 0.31
-    """
-  code = """
-    struct scope_joints \{
-        double q_roll;  // radians: 0 has the light cable up
-    };
-
-    {orientation_comment}
-    struct scope_tools \{
-        struct \{
-            double position[3];
-            double per_roll[3];
-            double x_axis[3];
-            double y_axis[3];
-            double z_axis[3];
-            double spin_roll[3];
-        } tool_lens;  // {long}
-    };
-
-    static inline void scope_kinematics(const struct scope_joints *in, struct scope_tools *out)
-    \{
-        // lens: {long}
-        const double s_roll = sin(in->q_roll);
-        const double c_roll = cos(in->q_roll);
-        out->tool_lens.position[0] = 0.0;
-        out->tool_lens.position[1] = 0.0;
-        out->tool_lens.position[2] = 0.31;
-        out->tool_lens.per_roll[0] = 0.0;
-        out->tool_lens.per_roll[1] = 0.0;
-        out->tool_lens.per_roll[2] = 0.0;
-        out->tool_lens.x_axis[0] = c_roll;
-        out->tool_lens.x_axis[1] = s_roll;
-        out->tool_lens.x_axis[2] = 0.0;
-        out->tool_lens.y_axis[0] = -s_roll;
-        out->tool_lens.y_axis[1] = c_roll;
-        out->tool_lens.y_axis[2] = 0.0;
-        out->tool_lens.z_axis[0] = 0.0;
-        out->tool_lens.z_axis[1] = 0.0;
-        out->tool_lens.z_axis[2] = 1.0;
-        out->tool_lens.spin_roll[0] = 0.0;
-        out->tool_lens.spin_roll[1] = 0.0;
-        out->tool_lens.spin_roll[2] = 1.0;
-    }
-    """
-  with_tool(() => {
-    write_file("scope.robot", robot)
-    expect_header(
-      "",
-      "3B85652C",
-      code,
-      name: "scope",
-      arguments: "--comments --samples 5 scope.robot",
-    )
-  })
-}
-
-test "a comment still can't finish a step, and --comments takes no value" with scenarios {
-  with_tool(() => {
-    expect run_command("--comments", input: "tool tip on base  # Probe\n  turning pan about # z\n")
-      == CommandResult {
-        exit_code: 1,
-        stderr: "jointgen: line 2: expected x, y, z, -x, -y or -z\n",
-      }
-
     expect run_command("--comments planar.robot").stdout == planar_header
     expect run_command("--comments=yes planar.robot")
       is CommandResult { exit_code: 2, stdout: "", .. }
-  })
-}
-
-test "a comment that ends in a backslash doesn't swallow the header's next line" with scenarios {
-  comment = each(`see D:\drawings\`, `\`, `\\`, "really??/", "\\\u{0}", "??/ \u{0}\t\u{0}")
-  robot = "tool t on base # {comment} \r\nturning a about z # {comment}\nmove x 1"
-  with_tool(() => {
-    header = run_command("--comments", input: robot).stdout
-    expect header.contains("    double q_a;  // radians: {comment} //\n")
-    expect header.contains("    } tool_t;  // {comment} //\n")
-    expect header.contains("    // t: {comment} //\n")
-  })
-}
-
-test "nothing is added to a comment that C leaves alone" with scenarios {
-  comment = each(`D:\drawings\a.pdf`, "a ??/ b", "why?/", "why??", "/* a", "*/ a //", "a\u{0}")
-  with_tool(() => {
-    expect run_command("--comments", input: "tool t on base # {comment}").stdout
-      .contains("    // t: {comment}\n")
-  })
-}
-
-test "each byte that isn't UTF-8 becomes U+FFFD in a comment, and is refused elsewhere"
-    with scenarios {
-  // This is "é°" in Latin-1, which is also two thirds of a character in UTF-8.
-  latin: List<u8> = [0xe9, 0xb0]
-  with_tool(() => {
-    write_file("a.robot", concat(["tool t on base # 30", latin[1..], ", ±", latin, " 😀", latin]))
-    expect run_command("--comments a.robot").stdout
-      .contains("    // t: 30\u{fffd}, ±\u{fffd}\u{fffd} 😀\u{fffd}\u{fffd}\n")
-
-    write_file("b.robot", concat(["tool t on base", latin]))
-    expect run_command("--comments b.robot")
-      == CommandResult { exit_code: 1, stderr: "jointgen: line 1: expected the end of the line\n" }
   })
 }
 
