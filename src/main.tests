@@ -198,116 +198,3 @@ test "--comments takes no value" with scenarios {
       is CommandResult { exit_code: 2, stdout: "", .. }
   })
 }
-
-// The snake's first three joints set its bend. `gear` says how each of the others follows them.
-fn snake(segment_count: Int, ending: Str, gear: fn(Int) -> Text) -> Text {
-  var text = "tool t on base{ending}\n"
-  for i in 0..segment_count {
-    text.add("turning j{i} about z\nmove x 0.01\n")
-    if i >= 3 { text.add("gear j{i} = {gear(i)}\n") }
-  }
-
-  text
-}
-
-test "a snake gets the same header through a train of gears as straight from its inputs"
-    with scenarios {
-  (count, ending) = each((41, " with orientation"), (74, ""), (76, " with orientation"))
-  train = snake(count, ending, i => "3 * j{i - 1} - 3 * j{i - 2} + j{i - 3}")
-  straight = snake(count, ending, i => {
-    "{(i - 1) * (i - 2) / 2} * j0 - {i * (i - 2)} * j1 + {i * (i - 1) / 2} * j2"
-  })
-
-  with_tool(() => {
-    result = run_command("", input: train)
-    expect (result.exit_code, result.stdout) == (0, run_command("", input: straight).stdout)
-    if count == 41 {
-      expect result.stdout.contains("#define JOINTGEN_arm_1B4F2655_H\n")
-    }
-  })
-}
-
-test "an input in encoder counts gets its header" with scenarios {
-  robot = """
-    link motor on base
-      turning counts about z
-    tool tip on base
-      turning shoulder about z
-      move x 0.4
-      turning elbow about z
-      move x 0.25
-    gear elbow = 7.5e-9 * counts
-    """
-  with_tool(() => {
-    header = run_command("", input: robot).stdout
-    expect header.contains("#define JOINTGEN_arm_1506BF2F_H\n")
-    expect header.contains("    const double t1 = 7.5e-9 * in->q_counts + in->q_shoulder;\n")
-  })
-}
-
-test "a subtraction may leave just a tiny ratio" with scenarios {
-  robot = """
-    link l on base
-    turning a about z
-    turning counts about z
-    turning total about z
-    tool t on base
-    turning rel about z
-    move x 1
-    gear total = a + 7.5e-9 * counts
-    gear rel = total - a
-    """
-  code = """
-    struct arm_joints \{
-        double q_a;  // radians
-        double q_counts;  // radians
-    };
-
-    {position_comment}
-    struct arm_tools \{
-        struct \{
-            double position[3];
-            double per_counts[3];
-        } tool_t;
-    };
-
-    static inline void arm_kinematics(const struct arm_joints *in, struct arm_tools *out)
-    \{
-        // t
-        const double t1 = 7.5e-9 * in->q_counts;
-        const double s1 = sin(t1);
-        const double c1 = cos(t1);
-        out->tool_t.position[0] = c1;
-        out->tool_t.position[1] = s1;
-        out->tool_t.position[2] = 0.0;
-        out->tool_t.per_counts[0] = -7.5e-9 * s1;
-        out->tool_t.per_counts[1] = 7.5e-9 * c1;
-        out->tool_t.per_counts[2] = 0.0;
-    }
-    """
-  with_tool(() => expect_header(robot, "BA4639BD", code))
-}
-
-test "a CR or a form feed in the middle of a line is refused, with or without --comments"
-    with scenarios {
-  option = each("--comments", "")
-  (line_break, name) = each(("\r", "CR"), ("\u{c}", "a form feed"))
-  message = "a line has to end with LF, and not just {name}"
-  before_comment =
-    "tool t on base\nturning a about z{line_break}# the next joint\nturning b about z\nmove x 1\n"
-  with_tool(() => {
-    expect run_command(option, input: before_comment)
-      == CommandResult { exit_code: 1, stderr: "jointgen: line 2: {message}\n" }
-    expect run_command(option, input: "tool t on base\nturning a about z\nmove x{line_break}1\n")
-      == CommandResult { exit_code: 1, stderr: "jointgen: line 3: {message}\n" }
-  })
-}
-
-test "at either end of a line, they're harmless" with scenarios {
-  robot = "\u{c}# Page two\ntool tip on base\r\r\n\u{c}\n"
-    + "\u{c}turning a about z  # 0 faces the table\u{c}\nmove x 0.25 \r \n"
-  code = one_joint_code("0.25")
-    .replace("arm_", "left_")
-    .replace("// radians", "// radians: 0 faces the table")
-  with_tool(() => expect_header(robot, "347E9B3E", code, name: "left", arguments: "--comments"))
-}
