@@ -61,10 +61,13 @@ test "--name replaces `arm` in the C names, and has to be a name" with scenarios
 
 test "the number of sample poses can be chosen, but the check can't be skipped" with scenarios {
   expect with_planar_file("planar.robot --samples 7").stderr.contains("at 7 sample poses")
-  expect with_planar_file("planar.robot --samples 0") == CommandResult {
+  refused = CommandResult {
     exit_code: 2,
     stderr: "jointgen: --samples: must be at least 1 (see --help)\n",
   }
+
+  expect with_planar_file("planar.robot --samples 0") == refused
+  expect jointgen("--samples 0", input: "tool tip on base\n  move x 1\n") == refused
 }
 
 test "--comments takes no value" with scenarios {
@@ -92,6 +95,13 @@ test "formulas that fail the check aren't printed" with scenarios {
   expect result.stderr.starts_with(
     "jointgen: no code was printed: at a sample pose, the position of `t` is [0.17"
   )
+}
+
+test "lengths that add up to more than a double holds give no code" with scenarios {
+  expect jointgen(input: "tool tip on base\n  move x 1e308\n  move x 1e308\n") == CommandResult {
+    exit_code: 3,
+    stderr: "jointgen: no code was printed: the numbers for `tip` get too large for a double\n",
+  }
 }
 
 test "a damaged description causes no panic or hang" (position: u16, new_byte: u8?) {

@@ -167,6 +167,28 @@ test "a comment that ends in a backslash doesn't swallow the header's next line"
   expect header.contains("    // t: {comment} //\n")
 }
 
+test "a comment that ends in a backslash or ??/ gets ` //`, and no other line changes"
+    with scenarios {
+  robot = """
+    tool tip on base  # really??/
+      sliding lift along -z  # see D:\\drawings\\
+    """
+  expect_header(jointgen("--comments", input: robot), Header {
+    checksum: "62E0D82C",
+    joints: [("lift", "length: see D:\\drawings\\ //")],
+    tools: [
+      Tool {
+        name: "tip",
+        comment: "really??/ //",
+        code: """
+          position = [0.0, 0.0, -in->q_lift]
+          per_lift = [0.0, 0.0, -1.0]
+          """,
+      },
+    ],
+  })
+}
+
 test "nothing is added to a comment that C leaves alone" with scenarios {
   comment = each(`D:\drawings\a.pdf`, "a ??/ b", "why?/", "why??", "/* a", "*/ a //", "a\u{0}")
   expect jointgen("--comments", input: "tool t on base # {comment}").stdout
