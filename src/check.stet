@@ -5,17 +5,15 @@
 import random
 import ./axes { by_axis }
 import ./code { Code }
+import ./expected_spins { TurnRatios, turn_ratios_of }
 import ./formulas { Formulas, OrientationFormulas, Output, Rate, ToolFormulas }
-import ./gears { Gears }
 import ./linear { Linear }
 import ./matrices { Point }
 import ./robot { JointId, Robot, Tool }
-import ./samples { Sample, Sampler, rounding_scale }
+import ./samples { Sample, Sampler }
+import ./scales { Extent, axis_scale, extents_of, spin_scale, tolerance }
 
 pub type SampleCount = Int where it >= 1, "must be at least 1"
-
-// The largest error that's allowed, as a part of the most that the quantity could be.
-const tolerance = 1e-9
 
 // The samples are the same on every run, so a description always gets the same verdict.
 const seed = 1
@@ -51,13 +49,15 @@ pub spec fn passes(robot: Robot, formulas: Formulas, sample_count: Int) -> Bool 
 
   tools = robot.tools()
   sampler = Sampler(robot, tools)
+  extents = extents_of(sampler, tools)
+  turns_by_tool = tools.map(tool => turn_ratios_of(tool, sampler.gears))
   formulas.tools.size == tools.size
     and (every at, tool in tools { formulas.tools[at].name == tool.name })
     and (every at, tool in tools {
       stays_inside(tool, linear.of_joints(robot), formulas.code, formulas.tools[at])
     })
     and every number in 0..sample_count {
-      all_agree(sampler, tools, extents_of(sampler, tools), formulas, rng_after(sampler, number))
+      all_agree(sampler, tools, extents, turns_by_tool, formulas, rng_after(sampler, number))
     }
 }
 
@@ -66,15 +66,18 @@ spec fn all_agree(
   sampler: Sampler,
   tools: [Tool],
   extents: [Extent],
+  turns_by_tool: [List<TurnRatios>],
   formulas: Formulas,
   rng: random.Rng,
 ) -> Bool {
   opaque
 
   if sampler.draw(rng) returns sample and formulas.code.evaluate(sample.pose) returns values {
-    extents.size == tools.size == formulas.tools.size and every at, tool in tools {
-      agrees(tool, extents[at], sample, formulas.tools[at], values)
-    }
+    extents.size == turns_by_tool.size == tools.size == formulas.tools.size
+      and every at, tool in tools {
+        motion_agrees(tool, extents[at], sample, formulas.tools[at], values)
+          and orientation_agrees(tool, turns_by_tool[at], sample.pose, formulas.tools[at], values)
+      }
   }
 }
 
@@ -89,9 +92,9 @@ spec fn stays_inside(
   }
 }
 
-spec fn agrees(
+spec fn motion_agrees(
   tool: Tool,
-  limits: Extent,
+  extent: Extent,
   sample: Sample,
   derived: ToolFormulas,
   values: [F64],
@@ -101,14 +104,23 @@ spec fn agrees(
       and matrices.position(tool.chain, sample.pose) returns plain_position
       and matrices.rates(tool.chain, sample.pose) returns plain_rates
       and matrices.velocity(plain_rates, sample.speeds) returns plain_velocity {
-    is_within_a_billionth(position, plain_position, limits.reach)
-      and is_within_a_billionth(velocity, plain_velocity, limits.top_speed)
-      and (derived.orientation is not none) == tool.wants_orientation
-      and if derived.orientation is some(orientation) {
-        axes_agree(tool, sample.pose, orientation, values)
-          and spins_agree(tool, limits.drives, sample.pose, orientation, values)
-      }
+    is_within_a_billionth(position, plain_position, extent.reach)
+      and is_within_a_billionth(velocity, plain_velocity, extent.top_speed)
   }
+}
+
+spec fn orientation_agrees(
+  tool: Tool,
+  turns_by_input: [TurnRatios],
+  pose: [F64],
+  derived: ToolFormulas,
+  values: [F64],
+) -> Bool {
+  (derived.orientation is not none) == tool.wants_orientation
+    and if derived.orientation is some(orientation) {
+      axes_agree(tool, pose, orientation, values)
+        and spins_agree(tool, turns_by_input, pose, orientation, values)
+    }
 }
 
 spec fn axes_agree(tool: Tool, pose: [F64], derived: OrientationFormulas, values: [F64]) -> Bool {
@@ -123,23 +135,23 @@ spec fn axes_agree(tool: Tool, pose: [F64], derived: OrientationFormulas, values
 
 spec fn spins_agree(
   tool: Tool,
-  drives: [Drive],
+  turns_by_input: [TurnRatios],
   pose: [F64],
   derived: OrientationFormulas,
   values: [F64],
 ) -> Bool {
-  derived.spins.size == drives.size
+  derived.spins.size == turns_by_input.size
     and if matrices.spins(tool.chain, pose) returns by_joint {
-      every at, drive in drives { spin_agrees(drive, by_joint, derived.spins[at], values) }
+      every at, turns in turns_by_input { spin_agrees(turns, by_joint, derived.spins[at], values) }
     }
 }
 
-spec fn spin_agrees(drive: Drive, by_joint: [Point], spin: Rate, values: [F64]) -> Bool {
-  spin.joint == drive.input
+spec fn spin_agrees(turns: TurnRatios, by_joint: [Point], spin: Rate, values: [F64]) -> Bool {
+  spin.joint == turns.input
     and if point_of(spin.vector, values) returns found
-        and drive.spin(by_joint) returns plain
-        and drive.top_spin() returns limit {
-          is_within_a_billionth(found, plain, limit)
+        and turns.spin(by_joint) returns plain
+        and spin_scale(turns) returns scale {
+          is_within_a_billionth(found, plain, scale)
         }
 }
 
@@ -176,14 +188,16 @@ pub fn verify(robot: Robot, formulas: Formulas, sample_count: SampleCount) -> F6
 
   sampler = Sampler(robot, tools)
   extents = extents_of(sampler, tools)
+  turns_by_tool = tools.map(tool => turn_ratios_of(tool, sampler.gears))
   var rng = random.new(seed), worst = 0.0
   for number in 0..sample_count {
     invariant rng == rng_after(sampler, number)
     invariant every done in 0..number {
-      all_agree(sampler, tools, extents, formulas, rng_after(sampler, done))
+      all_agree(sampler, tools, extents, turns_by_tool, formulas, rng_after(sampler, done))
     }
 
-    worst = max(worst, compare_next_sample(sampler, tools, extents, formulas, edit rng))
+    error = compare_next_sample(sampler, tools, extents, turns_by_tool, formulas, edit rng)
+    worst = max(worst, error)
   }
 
   worst
@@ -219,11 +233,15 @@ fn compare_next_sample(
   sampler: Sampler,
   tools: [Tool],
   extents: [Extent],
+  turns_by_tool: [List<TurnRatios>],
   formulas: Formulas,
   edit rng: random.Rng,
 ) -> F64 {
-  require extents.size == tools.size == formulas.tools.size
-  claim if succeeds { all_agree(sampler, tools, extents, formulas, old rng) }
+  require extents.size == turns_by_tool.size == tools.size == formulas.tools.size
+  claim if succeeds {
+    all_agree(sampler, tools, extents, turns_by_tool, formulas, old rng)
+  }
+
   claim rng == sampler.draw(old rng).rng
 
   sample = sampler.draw(rng)
@@ -232,40 +250,64 @@ fn compare_next_sample(
   var worst = 0.0
   for at, tool in tools {
     invariant every done in 0..at {
-      agrees(tools[done], extents[done], sample, formulas.tools[done], values)
+      motion_agrees(tools[done], extents[done], sample, formulas.tools[done], values)
     }
 
-    worst = max(worst, compare_tool(tool, extents[at], sample, formulas.tools[at], values))
+    invariant every done in 0..at {
+      orientation_agrees(
+        tools[done],
+        turns_by_tool[done],
+        sample.pose,
+        formulas.tools[done],
+        values,
+      )
+    }
+
+    derived = formulas.tools[at]
+    worst = max(worst, compare_motion(tool, extents[at], sample, derived, values))
+    worst = max(worst, compare_orientation(tool, turns_by_tool[at], sample.pose, derived, values))
   }
 
   worst
 }
 
 // `values` has the value of each line at the sample's pose.
-fn compare_tool(
+fn compare_motion(
   tool: Tool,
-  limits: Extent,
+  extent: Extent,
   sample: Sample,
   derived: ToolFormulas,
   values: [F64],
 ) -> F64 {
-  claim if succeeds { agrees(tool, limits, sample, derived, values) }
+  claim if succeeds { motion_agrees(tool, extent, sample, derived, values) }
 
   position = point_of(derived.position, values)
   plain_position = matrices.position(tool.chain, sample.pose)
-  position_error = compare(tool, :position, position, plain_position, limits.reach)
+  position_error = compare(tool, :position, position, plain_position, extent.reach)
 
   velocity = velocity_of(derived, values, sample.speeds)
   plain_velocity = matrices.velocity(matrices.rates(tool.chain, sample.pose), sample.speeds)
-  error = max(position_error, compare(tool, :velocity, velocity, plain_velocity, limits.top_speed))
+  max(position_error, compare(tool, :velocity, velocity, plain_velocity, extent.top_speed))
+}
+
+fn compare_orientation(
+  tool: Tool,
+  turns_by_input: [TurnRatios],
+  pose: [F64],
+  derived: ToolFormulas,
+  values: [F64],
+) -> F64 {
+  claim if succeeds {
+    orientation_agrees(tool, turns_by_input, pose, derived, values)
+  }
 
   if (derived.orientation is not none) != tool.wants_orientation {
     fail Refusal.wrong_vectors(tool.name)
   }
 
-  orientation = derived.orientation else return error
-  axes_error = compare_axes(tool, sample.pose, orientation, values)
-  max(error, max(axes_error, compare_spins(tool, limits.drives, sample.pose, orientation, values)))
+  orientation = derived.orientation else return 0.0
+  axes_error = compare_axes(tool, pose, orientation, values)
+  max(axes_error, compare_spins(tool, turns_by_input, pose, orientation, values))
 }
 
 fn compare_axes(tool: Tool, pose: [F64], derived: OrientationFormulas, values: [F64]) -> F64 {
@@ -275,35 +317,34 @@ fn compare_axes(tool: Tool, pose: [F64], derived: OrientationFormulas, values: [
   var worst = 0.0
   for own in 0..3 {
     found = point_of(derived.own_axes[own], values)
-    worst = max(worst, compare(tool, axis_quantities[own], found, plain[own], 1.0))
+    worst = max(worst, compare(tool, axis_quantities[own], found, plain[own], axis_scale))
   }
 
   worst
 }
 
-// Each spin has its own limit, so that a large one can't hide a mistake in a small one.
 fn compare_spins(
   tool: Tool,
-  drives: [Drive],
+  turns_by_input: [TurnRatios],
   pose: [F64],
   derived: OrientationFormulas,
   values: [F64],
 ) -> F64 {
-  claim if succeeds { spins_agree(tool, drives, pose, derived, values) }
+  claim if succeeds { spins_agree(tool, turns_by_input, pose, derived, values) }
 
-  if derived.spins.map(spin => spin.joint) != drives.map(drive => drive.input) {
+  if derived.spins.map(spin => spin.joint) != turns_by_input.map(turns => turns.input) {
     fail Refusal.wrong_vectors(tool.name)
   }
 
   by_joint = matrices.spins(tool.chain, pose)
   var worst = 0.0
-  for at, drive in drives {
+  for at, turns in turns_by_input {
     invariant every done in 0..at {
-      spin_agrees(drives[done], by_joint, derived.spins[done], values)
+      spin_agrees(turns_by_input[done], by_joint, derived.spins[done], values)
     }
 
     found = point_of(derived.spins[at].vector, values)
-    worst = max(worst, compare(tool, :spin, found, drive.spin(by_joint), drive.top_spin()))
+    worst = max(worst, compare(tool, :spin, found, turns.spin(by_joint), spin_scale(turns)))
   }
 
   worst
@@ -332,56 +373,4 @@ fn compare(tool: Tool, quantity: Quantity, found: Point, expected: Point, scale:
   }
 
   worst
-}
-
-// How far and how fast a tool could go in a sample, if none of its steps canceled. Rounding errors
-// grow with these, even where the true answer is zero. A tool that asks for orientation has a drive
-// for each input that moves it.
-data Extent { reach: F64, top_speed: F64, drives: List<Drive> }
-
-// How fast each of a chain's turning joints goes, for a unit of one input's speed.
-data Drive { input: JointId, ratios: List<(JointId, F64)> }
-
-// `by_joint` has each joint's spin, if it moves alone.
-fn Drive.spin(self, by_joint: [Point]) -> Point {
-  by_axis(axis => @ratios.sum(((joint, ratio)) => ratio * by_joint[Int(joint)][axis]))
-}
-
-fn Drive.top_spin(self) -> F64 { rounding_scale(@ratios.sum(((_, ratio)) => ratio.abs())) }
-
-fn drives_of(tool: Tool, gears: Gears) -> List<Drive> {
-  if not tool.wants_orientation { return [] }
-  var by_input = Map<JointId, List<(JointId, F64)>>()
-  for step in tool.chain {
-    :joint(id) = step.amount else continue
-    for term in gears.by_joint[Int(id)] {
-      edit ratios = by_input.get_or_insert(term.input, [])
-      if step.motion == :turn { ratios.push((id, term.ratio)) }
-    }
-  }
-
-  by_input.keys().sorted().map(input => Drive { input, ratios: by_input[input] })
-}
-
-fn extents_of(sampler: Sampler, tools: [Tool]) -> List<Extent> {
-  bounds = sampler.joint_bounds()
-  tools.map(tool => extent(tool, sampler, bounds))
-}
-
-fn extent(tool: Tool, sampler: Sampler, joint_bounds: [F64]) -> Extent {
-  var fixed_length = 0.0, sliding = 0.0, turning = 0.0
-  for step in tool.chain {
-    match (step.amount, step.motion) {
-      (:fixed(length), :slide) => fixed_length += length.to_float().abs()
-      (:fixed(_), :turn) => {}
-      (:joint(id), :slide) => sliding += joint_bounds[Int(id)]
-      (:joint(id), :turn) => turning += joint_bounds[Int(id)]
-    }
-  }
-
-  reach = fixed_length + sliding
-
-  // A rate's constant may be rounded off to nothing, and is then multiplied by stretched inputs.
-  top_speed = max(sliding + turning * reach, F64.smallest_normal() * sampler.magnification(tool))
-  Extent { reach, top_speed, drives: drives_of(tool, sampler.gears) }
 }

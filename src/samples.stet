@@ -13,7 +13,7 @@ const max_stretch = F64.max_value() / 4096.0
 
 // Each input is sampled within pi times its stretch. One in encoder counts needs a large stretch,
 // or its joints would hardly move, and a wrong ratio wouldn't show.
-pub type Sampler { pub readonly gears: Gears, stretches: List<F64> }
+pub type Sampler { pub readonly gears: Gears, pub readonly stretches: List<F64> }
 
 // `rng` is where the next sample comes from.
 pub data Sample { pose: List<F64>, speeds: List<F64>, rng: random.Rng }
@@ -25,7 +25,7 @@ pub fn Sampler.new(robot: Robot, tools: [Tool]) -> Sampler {
   var sampler = Sampler { stretches: stretches_for(gears, tools), gears }
 
   // A double has to hold the product of two stretches, too.
-  if tools.any(tool => sampler.magnification(tool) > max_stretch) {
+  if tools.any(tool => stretch_product(sampler.gears, sampler.stretches, tool) > max_stretch) {
     for edit stretch in sampler.stretches { stretch = min(stretch, max_stretch.sqrt()) }
   }
 
@@ -56,13 +56,14 @@ fn terms_of(gears: Gears, tool: Tool, motion: Motion) -> List<Term> {
 }
 
 // In a tool's velocity, one input's speed turns another's slide, so their stretches multiply.
-pub fn Sampler.magnification(self, tool: Tool) -> F64 {
-  @widest_stretch(tool, :turn) * @widest_stretch(tool, :slide)
+pub fn stretch_product(gears: Gears, stretches: [F64], tool: Tool) -> F64 {
+  widest_stretch(stretches, terms_of(gears, tool, :turn))
+    * widest_stretch(stretches, terms_of(gears, tool, :slide))
 }
 
-fn Sampler.widest_stretch(self, tool: Tool, motion: Motion) -> F64 {
+fn widest_stretch(stretches: [F64], terms: [Term]) -> F64 {
   var widest = 1.0
-  for term in terms_of(@gears, tool, motion) { widest = max(widest, @stretches[Int(term.input)]) }
+  for term in terms { widest = max(widest, stretches[Int(term.input)]) }
   widest
 }
 
@@ -81,13 +82,3 @@ fn Sampler.random_values(self, edit rng: random.Rng) -> List<F64> {
     if has_gears { (value / grain).trunc() * grain * stretch } else { value }
   }))
 }
-
-// The most that each joint's value or speed could be in a sample.
-pub fn Sampler.joint_bounds(self) -> List<F64> {
-  @gears.by_joint.map(terms => {
-    pi * terms.sum(term => rounding_scale(term.ratio) * @stretches[Int(term.input)])
-  })
-}
-
-// Below the smallest normal double, rounding errors stop shrinking with the number.
-pub fn rounding_scale(number: F64) -> F64 { max(number.abs(), F64.smallest_normal()) }
