@@ -3,6 +3,8 @@
 // It works from the tool back to the base, turning a vector at each frame. That takes four products
 // for a turn, where a matrix takes twelve, and it never builds a sin² + cos² that would then have
 // to be recognized as 1. Only a tool's orientation, which is a whole matrix, goes the other way.
+part formulas/results, formulas/renumbering, formulas/claim_terms
+
 import ./algebra { Rotation, Rotations, Value }
 import ./axes { Axis, Direction, by_axis }
 import ./code { Code }
@@ -10,26 +12,6 @@ import ./fractions
 import ./frames { Frame, Simplified }
 import ./linear { Linear }
 import ./robot { JointId, Robot, Tool }
-
-// `code` has no line that the tools don't need.
-pub data Formulas { code: Code, tools: List<ToolFormulas> }
-
-pub data ToolFormulas {
-  name: Text,
-  comment: Text? = none,
-  position: [Output; 3],
-  rates: List<Rate>,
-  orientation: OrientationFormulas? = none,
-}
-
-// The tool's own x, y and z axes, and its angular velocity for each joint that it has a rate for.
-pub data OrientationFormulas { own_axes: [[Output; 3]; 3], spins: List<Rate> }
-
-// How fast the position changes, or the tool turns, with one joint. A tool has one for each joint
-// that isn't geared, and is in its chain or drives one that is.
-pub data Rate { joint: JointId, vector: [Output; 3] }
-
-pub data Output { line: Size, is_negated: Bool }
 
 type Vector = [Value; 3]
 
@@ -76,167 +58,6 @@ pub fn derive(robot: Robot) -> Formulas {
   }
 
   formulas
-}
-
-spec fn ToolFormulas.has_just_joints_of(
-  self,
-  tool: Tool,
-  joint_values: [Linear],
-  code: Code,
-) -> Bool {
-  every joint: JointId {
-    linear.moves(joint, tool.chain, joint_values) == (any rate in @rates { rate.joint == joint })
-      and (linear.moves(joint, tool.chain, joint_values) or @avoids(code, joint))
-  }
-}
-
-spec fn ToolFormulas.is_oriented_as(self, tool: Tool) -> Bool {
-  orientation = @orientation else return not tool.wants_orientation
-  tool.wants_orientation and have_same_joints(orientation.spins, @rates)
-}
-
-spec fn ToolFormulas.is_labeled_as(self, tool: Tool) -> Bool {
-  @name == tool.name and @comment == tool.comment
-}
-
-spec fn have_same_joints(a: [Rate], b: [Rate]) -> Bool {
-  a.size == b.size and every at, rate in a { rate.joint == b[at].joint }
-}
-
-spec fn ToolFormulas.avoids(self, code: Code, joint: JointId) -> Bool {
-  outputs_avoid(@position, code, joint)
-    and (every rate in @rates { outputs_avoid(rate.vector, code, joint) })
-    and if @orientation is some(orientation) { orientation.avoids(code, joint) }
-}
-
-spec fn OrientationFormulas.avoids(self, code: Code, joint: JointId) -> Bool {
-  (every vector in @own_axes { outputs_avoid(vector, code, joint) })
-    and every spin in @spins { outputs_avoid(spin.vector, code, joint) }
-}
-
-spec fn outputs_avoid(vector: [Output; 3], code: Code, joint: JointId) -> Bool {
-  every output in vector { code.avoids(output.line, joint) }
-}
-
-spec fn avoid(values: [Value], code: Code, joint: JointId) -> Bool {
-  every value in values { value.avoids(code, joint) }
-}
-
-spec fn vectors_avoid(vectors: [Vector], code: Code, joint: JointId) -> Bool {
-  every vector in vectors { avoid(vector, code, joint) }
-}
-
-spec fn rotations_avoid(rotations: [Rotation], code: Code, joint: JointId) -> Bool {
-  every rotation in rotations { rotation.avoids(code, joint) }
-}
-
-// Whether a joint appears in a tool's formulas: as one that it has a rate or a spin for, or as an
-// input.
-pub spec fn ToolFormulas.mentions(self, code: Code, joint: JointId) -> Bool {
-  any_reads(code, @position, joint)
-    or any_mentions(code, @rates, joint)
-    or (@orientation is some(orientation) and orientation.mentions(code, joint))
-}
-
-spec fn OrientationFormulas.mentions(self, code: Code, joint: JointId) -> Bool {
-  (any vector in @own_axes { any_reads(code, vector, joint) }) or any_mentions(code, @spins, joint)
-}
-
-spec fn any_mentions(code: Code, rates: [Rate], joint: JointId) -> Bool {
-  any rate in rates { rate.joint == joint or any_reads(code, rate.vector, joint) }
-}
-
-spec fn any_reads(code: Code, vector: [Output; 3], joint: JointId) -> Bool {
-  any output in vector { code.reads(output.line, joint) }
-}
-
-// Returns the lines that hold the tool's results.
-pub fn ToolFormulas.lines(self) -> List<Size> {
-  claim every output in @position { result.has(output.line) }
-  claim every rate in @rates {
-    every output in rate.vector { result.has(output.line) }
-  }
-
-  claim if @orientation is some(orientation) { orientation.is_among(result) }
-
-  lines = @position.map(output => output.line) + lines_of_rates(@rates)
-  orientation = @orientation else return lines
-  lines + orientation.lines()
-}
-
-spec fn OrientationFormulas.is_among(self, lines: [Size]) -> Bool {
-  (every vector in @own_axes {
-    every output in vector { lines.has(output.line) }
-  })
-    and every spin in @spins {
-      every output in spin.vector { lines.has(output.line) }
-    }
-}
-
-fn OrientationFormulas.lines(self) -> List<Size> {
-  claim @is_among(result)
-
-  @own_axes.flat_map(vector => vector.map(output => output.line)) + lines_of_rates(@spins)
-}
-
-fn lines_of_rates(rates: [Rate]) -> List<Size> {
-  claim every rate in rates {
-    every output in rate.vector { result.has(output.line) }
-  }
-
-  rates.flat_map(rate => rate.vector.map(output => output.line))
-}
-
-fn ToolFormulas.renumbered(self, moved: Map<Size, Size>) -> ToolFormulas {
-  claim result.name == @name and result.comment == @comment
-  claim is_renumbered(@position, result.position, moved)
-  claim are_renumbered(@rates, result.rates, moved)
-  claim (result.orientation is none) == (@orientation is none)
-  claim if @orientation is some(before) and result.orientation is some(after) {
-    are_renumbered(before.spins, after.spins, moved) and every own in 0..3 {
-      is_renumbered(before.own_axes[own], after.own_axes[own], moved)
-    }
-  }
-
-  ToolFormulas {
-    name: @name,
-    comment: @comment,
-    position: renumber(@position, moved),
-    rates: renumber_rates(@rates, moved),
-    orientation: @orientation.map(orientation => orientation.renumbered(moved)),
-  }
-}
-
-fn OrientationFormulas.renumbered(self, moved: Map<Size, Size>) -> OrientationFormulas {
-  OrientationFormulas {
-    own_axes: by_axis(own => renumber(@own_axes[own], moved)),
-    spins: renumber_rates(@spins, moved),
-  }
-}
-
-fn renumber_rates(rates: [Rate], moved: Map<Size, Size>) -> List<Rate> {
-  claim are_renumbered(rates, result, moved)
-
-  rates.map(rate => Rate { ..rate, vector: renumber(rate.vector, moved) })
-}
-
-spec fn are_renumbered(before: [Rate], after: [Rate], moved: Map<Size, Size>) -> Bool {
-  after.size == before.size and every at, rate in before {
-    after[at].joint == rate.joint and is_renumbered(rate.vector, after[at].vector, moved)
-  }
-}
-
-spec fn is_renumbered(before: [Output; 3], after: [Output; 3], moved: Map<Size, Size>) -> Bool {
-  every axis in 0..3 { moved.get(before[axis].line) == after[axis].line }
-}
-
-fn renumber(vector: [Output; 3], moved: Map<Size, Size>) -> [Output; 3] {
-  by_axis(axis => Output { ..vector[axis], line: moved[vector[axis].line] })
-}
-
-// `values` has the value of each line.
-pub fn Output.value(self, values: [F64]) -> F64 {
-  if @is_negated { -values[@line] } else { values[@line] }
 }
 
 fn derive_tool(
@@ -410,10 +231,6 @@ fn sweep(vector: Vector, about: Axis, speed: F64) -> Vector {
 
 // A turn's angle, and its axis in the base's frame.
 data Hinge { angle: Linear, direction: Vector }
-
-spec fn hinges_avoid(hinges: [Hinge], code: Code, joint: JointId) -> Bool {
-  every hinge in hinges { avoid(hinge.direction, code, joint) }
-}
 
 // This multiplies the rotation matrix out from the base, which takes at most 18 operations for a
 // turn. Each turn's axis is a column of the product so far, so without gears the spins come free.
