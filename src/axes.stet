@@ -1,4 +1,4 @@
-// Axes, and the 24 orientations that right-angle turns can reach. Such a turn only swaps axes and
+// Axes, and the 24 ways that right-angle turns can leave them. Such a turn only swaps axes and
 // changes their signs, so it takes no arithmetic, and nothing can be rounded.
 
 // A positive turn about an axis takes its `next` toward the one after that.
@@ -16,19 +16,19 @@ pub data Direction { axis: Axis, is_negative: Bool = false }
 // A number of right-angle turns.
 pub type Quarters = Int where 0 <= it <= 3
 
-// Where a frame's own axes point.
-pub type Orientation { x: Direction, y: Direction, z: Direction }
+// Where a frame's own axes point, after nothing but right-angle turns.
+pub type RightAngles { x: Direction, y: Direction, z: Direction }
   // It's a rotation and never a mirror image, in which turns would go the wrong way.
   claim every axis: Axis { component(@z, axis) == cross(@x, @y, axis) }
 
-pub fn unturned() -> Orientation {
+pub fn unturned() -> RightAngles {
   claim every local: Direction { result.direction_of(local) == local }
 
-  Orientation { x: Direction { axis: :x }, y: Direction { axis: :y }, z: Direction { axis: :z } }
+  RightAngles { x: Direction { axis: :x }, y: Direction { axis: :y }, z: Direction { axis: :z } }
 }
 
 // Returns where one of the frame's own directions points.
-pub fn Orientation.direction_of(self, local: Direction) -> Direction {
+pub fn RightAngles.direction_of(self, local: Direction) -> Direction {
   column = match local.axis {
     :x => @x
     :y => @y
@@ -39,7 +39,7 @@ pub fn Orientation.direction_of(self, local: Direction) -> Direction {
 }
 
 // Turns the frame about an axis of the frame around it.
-pub fn Orientation.turned(self, about: Axis, quarters: Quarters) -> Orientation {
+pub fn RightAngles.turned(self, about: Axis, quarters: Quarters) -> RightAngles {
   claim every local: Direction {
     every axis: Axis {
       component(result.direction_of(local), axis)
@@ -47,7 +47,7 @@ pub fn Orientation.turned(self, about: Axis, quarters: Quarters) -> Orientation 
     }
   }
 
-  Orientation {
+  RightAngles {
     x: @x.turned(about, quarters),
     y: @y.turned(about, quarters),
     z: @z.turned(about, quarters),
@@ -79,10 +79,10 @@ pub spec fn Direction.after_turn(self, about: Direction, count: Int) -> Directio
   @turned(about.axis, (if about.is_negative { -count } else { count }).floor_mod(4))
 }
 
-// A description turns a frame about one of its own axes, and `Orientation.turned` about an outer
+// A description turns a frame about one of its own axes, and `RightAngles.turned` about an outer
 // one. They come to the same thing.
 pub proof fn own_axis_is_an_outer_one(
-  frame: Orientation,
+  frame: RightAngles,
   about: Direction,
   count: Int,
   quarters: Quarters,
@@ -108,7 +108,7 @@ pub proof fn own_axis_is_an_outer_one(
   }
 }
 
-proof fn turns_commute(frame: Orientation, about: Axis, quarters: Quarters, local: Direction) {
+proof fn turns_commute(frame: RightAngles, about: Axis, quarters: Quarters, local: Direction) {
   spec outer = frame.direction_of(Direction { axis: about })
   claim frame.direction_of(local.turned(about, quarters)) == frame.direction_of(local)
     .turned(outer.axis, if outer.is_negative { (4 - quarters) % 4 } else { quarters })

@@ -3,7 +3,7 @@
 // The orientation after any step is kept as a product of turns about x, y or z, followed by right
 // angles. Right angles only rename axes, so a new turn can be moved in front of them. If it then
 // has the same axis as the last turn, the two are parallel, and their angles are added.
-import ./axes { Axis, Direction, Orientation }
+import ./axes { Axis, Direction, RightAngles }
 import ./fractions { Fraction }
 import ./linear { Linear }
 import ./robot { JointId, Step }
@@ -18,13 +18,13 @@ pub data Frame { turn: Turn?, offset: [Linear; 3] }
 // The chain ends at the sum of the frames' offsets. The first frame is the base's, which has no
 // turn, and every other comes after its parent. The chain's end faces as the frame `last` does,
 // after the right angles.
-pub data Simplified { frames: List<Frame>, last: Size, right_angles: Orientation }
+pub data Simplified { frames: List<Frame>, last: Size, right_angles: RightAngles }
 
 type Walk {
   frames: List<Frame> = [new_frame(none)],
   frame_by_turn: Map<Turn, Size> = Map(),
   current: Size = 0,
-  right_angles: Orientation = axes.unturned(),
+  right_angles: RightAngles = axes.unturned(),
 }
   claim @current < @frames.size and are_simplified(@frames)
   claim every turn, at in @frame_by_turn { at < @frames.size and @frames[at].turn == turn }
