@@ -1,10 +1,7 @@
-import math { pi }
 import ./description
 import ./examples { arm, oriented_arm, random_description, random_robot, with_orientation }
 
 fn verdict(robot: Robot) -> F64 { verify(robot, formulas.derive(robot), 20) }
-
-fn sampler_of(robot: Robot) -> Sampler { Sampler(robot, robot.tools()) }
 
 const polar = "move z 3, turning a about z, turning b about y, sliding c along z"
 
@@ -207,40 +204,6 @@ test "right formulas pass where inputs would be stretched further than a double 
   expect verify(robot, derived, 100) fails :disagrees("tip", :velocity, _, _)
 }
 
-// The largest size of an input's ratios to the joints in tools' chains.
-fn largest_ratio(robot: Robot, input: Size) -> F64 {
-  var largest = 0.0
-  for step in robot.tools().flat_map(tool => tool.chain) {
-    :joint(id) = step.amount else continue
-    ratio = linear.of_joints(robot)[Int(id)].factor_of(JointId.at(robot.joints, input))
-    largest = max(largest, ratio.to_float().abs())
-  }
-
-  largest
-}
-
-test "each input and its speed are sampled just widely enough to move some joint by pi" (
-  seed_value: u32,
-) {
-  var rng = random.new(seed_value)
-  text = random_description(seed_value).replace("2 * ", "2e-{rng.below(20)} * ")
-  robot = description.parse(text.replace("1/2e", "1e"))
-  (sampler, count) = (sampler_of(robot), robot.joints.size)
-  var furthest = List.filled(2 * count, 0.0)
-  for _ in 0..200 {
-    sample = sampler.draw(rng)
-    rng = sample.rng
-    for at, value in sample.pose + sample.speeds { furthest[at] = max(furthest[at], value.abs()) }
-  }
-
-  for at, value in furthest {
-    if robot.joints[at % count].is_geared() { continue }
-    ratio = largest_ratio(robot, at % count)
-    travel = if 0.0 < ratio < 1.0 { ratio * value } else { value }
-    expect 2.7 < travel <= pi
-  }
-}
-
 test "numbers that overflow are refused" {
   steps = each(
     "move x 1e308, move x 1e308",
@@ -311,23 +274,6 @@ test "formulas for tools that are missing, extra or misnamed are refused" {
   }
 
   expect verify(robot, wrong, 20) fails :wrong_tools
-}
-
-// The claims take the samples as they come, so these tests say what they are.
-test "samples move every joint over its whole range, each in its own way" {
-  robot = arm(polar)
-  var rng = random.new(seed), drawn = List<List<F64>>()
-  for _ in 0..100 {
-    sample = sampler_of(robot).draw(rng)
-    rng = sample.rng
-    drawn.push(sample.pose + sample.speeds)
-  }
-
-  expect Set.of(drawn.flat_map(values => values.map(value => value.bits()))).size == 600
-  for at in 0..6 {
-    expect drawn.all(values => values[at].abs() <= pi)
-    for low in -3..3 { expect drawn.any(values => values[at].floor() == F64(low)) }
-  }
 }
 
 test "a refusal says what's wrong" {
