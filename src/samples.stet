@@ -22,18 +22,19 @@ pub fn Sampler.new(robot: Robot, tools: [Tool]) -> Sampler {
   claim identical(result.gears, Gears(robot))
 
   gears = Gears(robot)
-  var sampler = Sampler { stretches: stretches_for(gears, tools), gears }
+  Sampler { stretches: stretches_for(gears, tools), gears }
+}
 
-  // A double has to hold the product of two stretches, too.
-  if tools.any(tool => stretch_product(sampler.gears, sampler.stretches, tool) > max_stretch) {
-    for edit stretch in sampler.stretches { stretch = min(stretch, max_stretch.sqrt()) }
-  }
-
-  sampler
+// A double has to hold the product of two stretches too, so all are cut back if it couldn't.
+fn stretches_for(gears: Gears, tools: [Tool]) -> List<F64> {
+  wanted = wanted_stretches(gears, tools)
+  if not tools.any(tool => stretch_product(gears, wanted, tool) > max_stretch) { return wanted }
+  wanted.map(stretch => min(stretch, max_stretch.sqrt()))
 }
 
 // Stretches an input until its largest ratio to a joint in a tool's chain moves that joint by pi.
-fn stretches_for(gears: Gears, tools: [Tool]) -> List<F64> {
+// Without gears every ratio is 1, and so is every stretch.
+fn wanted_stretches(gears: Gears, tools: [Tool]) -> List<F64> {
   var largest = List<F64?>.filled(gears.by_joint.size, none)
   for tool in tools {
     for term in terms_of(gears, tool, :turn) + terms_of(gears, tool, :slide) {
@@ -76,9 +77,13 @@ pub fn Sampler.draw(self, take rng: random.Rng) -> Sample {
 }
 
 fn Sampler.random_values(self, edit rng: random.Rng) -> List<F64> {
-  has_gears = @gears.is_geared.has(true)
-  @gears.apply(@stretches.map(stretch => {
-    value = (2.0 * rng.float() - 1.0) * pi
-    if has_gears { (value / grain).trunc() * grain * stretch } else { value }
-  }))
+  // Only gears make an angle large enough to need the grain. Without them, a sample keeps all of
+  // its digits, as a real joint's value would.
+  needs_grain = @gears.is_geared.has(true)
+  @gears.apply(@stretches.map(stretch => stretch * within_pi(edit rng, needs_grain)))
+}
+
+fn within_pi(edit rng: random.Rng, needs_grain: Bool) -> F64 {
+  value = (2.0 * rng.float() - 1.0) * pi
+  if needs_grain { (value / grain).trunc() * grain } else { value }
 }
