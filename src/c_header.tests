@@ -23,7 +23,7 @@ test "sums are bracketed under a minus sign and in a product" {
   expect printed("turn z 60, sliding b along x, move x 2").contains("[0] = 0.5 * t1;")
 }
 
-test "a robot with no joints takes none" {
+test "the function for a robot with no joints takes only `out`" {
   expect printed("move x 1").contains("void arm_kinematics(struct arm_tools *out)")
   expect not printed("move x 1").contains("arm_joints")
 }

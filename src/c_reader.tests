@@ -21,7 +21,7 @@ test "the printed C reads back as the formulas" (seed: u32) {
     == "accepted"
 }
 
-test "so it does with extreme numbers, names from C, unused joints or none" {
+test "the C reads back with extreme numbers, names from C, unused joints or none" {
   steps = each(
     "move x 1e300, move y -2.5e-300, move z 1e21, turn x 1e-7, move y 1e15",
     "turning in about z, move x 1, turning sin about x, turning t1 about y, sliding double along z",
@@ -85,7 +85,7 @@ const orientation_slips: List<(Text, Text, Text)> = [
   ("double spin_b[3];", "", "expected `double spin_b[3];`"),
 ]
 
-test "so is a slip in an axis or a spin" {
+test "a slip in an axis or a spin is refused" {
   (from, to, message) = orientation_slips[each(0..orientation_slips.size)]
   expect verdict(oriented_arm(wrist), text => changed(text, from, to)) == message
 }
@@ -112,7 +112,7 @@ test "a comment that would swallow the next line is refused" {
   expect verdict(arm(wrist), text => changed(text, comment, "{comment}{ending}.")) == "accepted"
 }
 
-test "so is one whose end C would take as code" {
+test "a comment whose end C would take as code is refused" {
   expect verdict(arm(wrist), text => changed(text, "// tip", "// tip\rreturn;"))
     == "a CR would end it early"
 }

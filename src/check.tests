@@ -9,8 +9,11 @@ test "right formulas pass, far inside the tolerance" (seed_value: u32) {
   expect verdict(random_robot(seed_value, may_orient: each(false, true))) < 1e-13
 }
 
-test "the unit of length doesn't matter, and nor do gears that only cancel exactly" {
+test "right formulas pass, whatever the unit of length" {
   expect verdict(arm("turning a about z, move x {each("1e-200", "1e200")}")) < 1e-13
+}
+
+test "right formulas pass where ratios only cancel exactly" {
   expect verdict(description.parse("""
     link motor on base
       turning a about z
@@ -21,7 +24,7 @@ test "the unit of length doesn't matter, and nor do gears that only cancel exact
     < 1e-13
 }
 
-test "nor does a joint that follows one whose ratios cancel" {
+test "right formulas pass where a joint follows one whose ratios cancel" {
   steps = "sliding c along x, link motor on base, turning a about z, turning b about z"
   expect verdict(arm("{steps}, gear b = 0.1 * a + 0.2 * a - 0.3 * a, gear c = 100 * b")) < 1e-13
 }
@@ -116,7 +119,7 @@ test "right formulas pass where the sizes of the ratios add up to the limit" (se
   expect verdict(oriented_arm(steps + motors)) succeeds
 }
 
-test "and where hundreds of free joints are added to an angle that's geared up to it" {
+test "right formulas pass where hundreds of free joints are added to an angle geared to the limit" {
   var steps = "turning a about z, turning m about z, gear m = {ratio_limit - 401} * a"
   for joint in 0..400 { steps.add(", turning j{joint} about z") }
   robot = oriented_arm(steps)
@@ -327,20 +330,18 @@ test "axes that are a millionth off are refused, whatever the unit of length" {
 
 test "a tiny spin that's a millionth off is refused, beside large ones" {
   // An input in the chain isn't stretched, so the axes can't show this.
-  is_in_chain = each(true, false)
-  place = if is_in_chain {
-    "sliding counts along z"
-  } else {
-    "link motor on base, turning counts about z"
-  }
+  steps = "{gimbal}, sliding counts along z"
+  robot = oriented_arm("{steps}, gear b = 7.5e-9 * counts")
+  other = formulas.derive(oriented_arm("{steps}, gear b = 7.500008e-9 * counts"))
+  expect verify(robot, other, 20) fails :disagrees("tip", :spin, _, _)
+}
 
-  robot = oriented_arm("{gimbal}, {place}, gear b = 7.5e-9 * counts")
-  other = formulas.derive(oriented_arm("{gimbal}, {place}, gear b = 7.500008e-9 * counts"))
-  if is_in_chain {
-    expect verify(robot, other, 20) fails :disagrees("tip", :spin, _, _)
-  } else {
-    expect verify(robot, other, 20) fails :disagrees("tip", :x_axis, _, _)
-  }
+test "an axis is refused if a tiny ratio from outside the chain is a millionth off" {
+  // An input outside the chain is stretched, until it turns the tool enough to show this.
+  steps = "{gimbal}, link motor on base, turning counts about z"
+  robot = oriented_arm("{steps}, gear b = 7.5e-9 * counts")
+  other = formulas.derive(oriented_arm("{steps}, gear b = 7.500008e-9 * counts"))
+  expect verify(robot, other, 20) fails :disagrees("tip", :x_axis, _, _)
 }
 
 test "a sliding joint may only spin the tool through its gears" {

@@ -279,7 +279,7 @@ pub fn Code.evaluate(self, pose: [F64]) -> List<F64> {
   values
 }
 
-test "asking again adds no line" {
+test "asking for the same operation again adds no line" {
   var code = Code()
   two = code.line_for(:number(F64(2).bits()))
   (sine, cosine) = code.sine_and_cosine_for(two)

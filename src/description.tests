@@ -62,7 +62,7 @@ test "a comment doesn't swallow the steps after a lone CR" {
   expect refusal("tool t on base  # the tip\r\r\nmove x 1  # the end\r") == "accepted"
 }
 
-test "nor after the line separator that some editors type" {
+test "a comment doesn't swallow the steps after the line separator that some editors type" {
   expect refusal("tool t on base  # the tip\u{2028}move x 1")
     == "1: a line has to end with LF, and not just U+2028"
   expect refusal("tool t on base  #\u{2028}  move x 1").starts_with("1: ")

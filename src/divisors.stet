@@ -109,7 +109,7 @@ pub proof fn gcd_ignores_multiples(a: Int, b: Int, count: Int) {
   gcd_scales(gcd(b, a - count * b), right.b + count * right.a, right.a)
 }
 
-test "it agrees with the library's, on long numbers too" (
+test "the greatest common divisor agrees with the library's, on long numbers too" (
   a: List<u64>,
   b: List<u64>,
   shared: List<u64>,

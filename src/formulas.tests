@@ -190,7 +190,9 @@ test "a tool's orientation adds at most 20 operations for each turn" (seed: u32,
   }
 }
 
-test "so it does in a long chain of nothing but turns" (turns: List<(Direction, u8?)>) {
+test "orientation takes at most 20 operations for each turn, in a long chain of nothing but turns" (
+  turns: List<(Direction, u8?)>,
+) {
   var steps = ""
   for at, (direction, degrees) in turns {
     axis = "{if direction.is_negative { "-" } else { "" }}{direction.axis.name}"
