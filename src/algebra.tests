@@ -1,5 +1,5 @@
-import ./examples { arm }
 import ./robot { JointId }
+import ./testing/robots { arm }
 
 fn joint(at: Size) -> Linear {
   linear.of_joint(JointId.at(arm("turning a about z, turning b about z").joints, at))

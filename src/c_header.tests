@@ -2,7 +2,8 @@ import crc
 import random
 import ./c_reader
 import ./description
-import ./examples { arm, random_description, with_fresh_guard, with_guard, with_orientation }
+import ./testing/guards { with_fresh_guard, with_guard }
+import ./testing/robots { arm, random_description, with_orientation }
 
 fn printed(steps: Str) -> Text {
   robot = arm(steps)

@@ -1,5 +1,6 @@
 import ./c_header
-import ./examples { arm, oriented_arm, random_robot, with_fresh_guard, with_guard }
+import ./testing/guards { with_fresh_guard, with_guard }
+import ./testing/robots { arm, oriented_arm, random_robot }
 
 // Prints the robot's header, changes it, and says what the reader makes of that.
 fn exact_verdict(robot: Robot, change: fn(Text) -> Text) -> Text {

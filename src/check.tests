@@ -1,5 +1,5 @@
 import ./description
-import ./examples { arm, oriented_arm, random_description, random_robot, with_orientation }
+import ./testing/robots { arm, oriented_arm, random_description, random_robot, with_orientation }
 
 fn verdict(robot: Robot) -> F64 { verify(robot, formulas.derive(robot), 20) }
 

@@ -1,5 +1,5 @@
 import unicode
-import ./examples { random_description }
+import ./testing/robots { random_description }
 
 fn refusal(text: Str) -> Text {
   _ = parse(text) catch mistake {

@@ -1,9 +1,7 @@
 import ./description
-import ./examples {
-  arm, follow_gears, is_near, oriented_arm, random_description, random_pose, random_robot,
-  with_orientation,
-}
 import ./matrices { Point }
+import ./testing/poses { follow_gears, is_near, random_pose }
+import ./testing/robots { arm, oriented_arm, random_description, random_robot, with_orientation }
 
 fn point(vector: [Output; 3], values: [F64]) -> Point {
   by_axis(axis => vector[axis].value(values))

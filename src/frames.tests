@@ -1,4 +1,4 @@
-import ./examples { arm }
+import ./testing/robots { arm }
 
 // Writes the first joint as q0, the second as q1, and so on.
 fn show(sum: Linear) -> Text {

@@ -1,4 +1,5 @@
-import ./examples { arm, random_pose, random_robot }
+import ./testing/poses { random_pose }
+import ./testing/robots { arm, random_robot }
 
 test "the net ratios put each joint where its gears do" (seed: u32) {
   robot = random_robot(seed, may_orient: false)

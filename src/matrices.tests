@@ -1,6 +1,7 @@
 import ./axes { Axis, by_axis }
 import ./description
-import ./examples { arm, is_near, random_description, random_pose }
+import ./testing/poses { is_near, random_pose }
+import ./testing/robots { arm, random_description }
 
 fn tip(steps: Str, pose: [F64]) -> Point { position(arm(steps).tools()[0].chain, pose) }
 

@@ -1,9 +1,9 @@
 import crc
 import math { pi }
 import ./description
-import ./examples { arm, random_description }
 import ./linear
 import ./robot { JointId }
+import ./testing/robots { arm, random_description }
 
 // Returns the values of each of the first samples: its pose, and then its speeds.
 fn drawn(robot: Robot, count: Int, take rng: random.Rng) -> List<List<F64>> {

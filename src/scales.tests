@@ -1,5 +1,6 @@
-import ./examples { arm, follow_gears }
 import ./robot { Robot }
+import ./testing/poses { follow_gears }
+import ./testing/robots { arm }
 
 // The check's claims take the scales as they come, so these tests say what they are.
 test "a tool's extent is what its own chain could add up to" {

@@ -1,9 +1,7 @@
-// Helpers for the tests of several modules.
-import crc
+// Robots and descriptions that the tests of several modules use.
 import random
-import ./description
-import ./matrices { Point }
-import ./robot { Robot }
+import ../description
+import ../robot { Robot }
 
 // Returns a robot with one tool, from steps that are separated by commas.
 pub fn arm(steps: Str) -> Robot {
@@ -13,22 +11,6 @@ pub fn arm(steps: Str) -> Robot {
 // The same, but the tool asks for its orientation.
 pub fn oriented_arm(steps: Str) -> Robot {
   description.parse("tool tip on base with orientation\n{steps.replace(",", "\n")}")
-}
-
-// Gives a header this guard in place of its own.
-pub fn with_guard(header: Str, guard: Str) -> Text {
-  lines = header.lines()
-  header.replace("{lines[1]}\n{lines[2]}\n", "#ifndef {guard}\n#define {guard}\n")
-}
-
-// Gives a header for `arm` that has been edited the guard that it should now have.
-pub fn with_fresh_guard(header: Str) -> Text {
-  guarded = header.cut_text("_H\n#define ").1?.cut('\n').1 else panic("a header has a guard")
-  with_guard(header, "JOINTGEN_arm_{crc.crc32(0, guarded).hex(8).upper_ascii()}_H")
-}
-
-pub fn is_near(a: Point, b: Point, tolerance: F64 = 1e-12) -> Bool {
-  [0, 1, 2].all(axis => (a[axis] - b[axis]).abs() <= tolerance)
 }
 
 // There are few of each, so that steps often cancel or add up to right angles.
@@ -101,20 +83,4 @@ fn random_gears(edit rng: random.Rng, joint_count: Size) -> Text {
   }
 
   text
-}
-
-pub fn random_pose(robot: Robot, seed: u32) -> List<F64> {
-  var rng = random.stream(seed, 1)
-  follow_gears(robot, robot.joints.map(_ => rng.float() * 8.0 - 4.0))
-}
-
-// A plain model of gears.stet. It follows each gear as it's written, so it only suits short trains.
-pub fn follow_gears(robot: Robot, take pose: List<F64>) -> List<F64> {
-  for id in robot.drive_order {
-    drivers = robot.joints[id].drivers
-    if drivers.is_empty() { continue }
-    pose[Int(id)] = drivers.sum(driver => driver.ratio.to_float() * pose[Int(driver.joint)])
-  }
-
-  pose
 }
