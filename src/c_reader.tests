@@ -1,6 +1,6 @@
 import ./c_header
 import ./testing/guards { with_fresh_guard, with_guard }
-import ./testing/robots { arm, oriented_arm, random_robot }
+import ./testing/robots { arm, random_robot }
 
 // Prints the robot's header, changes it, and says what the reader makes of that.
 fn exact_verdict(robot: Robot, change: fn(Text) -> Text) -> Text {
@@ -88,7 +88,7 @@ const orientation_slips: List<(Text, Text, Text)> = [
 
 test "a slip in an axis or a spin is refused" {
   (from, to, message) = orientation_slips[each(0..orientation_slips.size)]
-  expect verdict(oriented_arm(wrist), text => changed(text, from, to)) == message
+  expect verdict(arm(wrist, is_oriented: true), text => changed(text, from, to)) == message
 }
 
 test "a guard has to be the checksum of all that follows it, in eight upper-case digits" {

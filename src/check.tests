@@ -1,5 +1,7 @@
 import ./description
-import ./testing/robots { arm, oriented_arm, random_description, random_robot, with_orientation }
+import ./testing/robots {
+  arm, encoder_arm, random_description, random_robot, snake, with_orientation,
+}
 
 fn verdict(robot: Robot) -> F64 { verify(robot, formulas.derive(robot), 20) }
 
@@ -47,20 +49,13 @@ test "a rate that's missing or has the wrong sign is refused" {
   expect verify(arm(polar), wrong, 20) fails :disagrees("tip", :velocity, _, _)
 }
 
-// Each joint bends as much more than the last as that one did.
-fn curling_snake(joint_count: Int) -> Robot {
-  var steps = ""
-  for at in 0..joint_count { steps.add("turning j{at} about z, move x 0.01,") }
-  for at in 2..joint_count { steps.add("gear j{at} = 2 * j{at - 1} - j{at - 2},") }
-  arm(steps)
-}
-
 test "missing rates are refused behind a long train of gears that subtract" {
-  robot = curling_snake(40)
+  // Each joint bends as much more than the last as that one did.
+  robot = description.parse(snake(40, 2, i => "2 * j{i - 1} - j{i - 2}"))
   var wrong = formulas.derive(robot)
   expect verify(robot, wrong, 20) succeeds
   wrong.tools[0].rates.clear()
-  expect verify(robot, wrong, 20) fails :disagrees("tip", :velocity, _, _)
+  expect verify(robot, wrong, 20) fails :disagrees("t", :velocity, _, _)
 }
 
 // Rewrites each gear to go through two more joints, which leaves its net ratios as they are.
@@ -116,13 +111,13 @@ test "right formulas pass where the sizes of the ratios add up to the limit" (se
     steps.add(",")
   }
 
-  expect verdict(oriented_arm(steps + motors)) succeeds
+  expect verdict(arm(steps + motors, is_oriented: true)) succeeds
 }
 
 test "right formulas pass where hundreds of free joints are added to an angle geared to the limit" {
   var steps = "turning a about z, turning m about z, gear m = {ratio_limit - 401} * a"
   for joint in 0..400 { steps.add(", turning j{joint} about z") }
-  robot = oriented_arm(steps)
+  robot = arm(steps, is_oriented: true)
   expect verify(robot, formulas.derive(robot), 100) succeeds
 }
 
@@ -139,25 +134,17 @@ test "right formulas pass, however small their ratios and lengths are" (
     "turning b about z, turn y 20, move x 3e-{length}, sliding c along x",
     "turn y 20, sliding c along x, link rest on base, turning b about z",
   )
-  robot = oriented_arm("""
-    {steps}, link motors on base
-    turning m about z, turning half_b about z, turning n about z, turning half_c about z
-    gear half_b = 7e-{turn} * m, gear b = 1e-{turn} * half_b
-    gear half_c = 7e-{slide} * {each("m", "n")}, gear c = 1e-{slide} * half_c
-    """)
+  robot = arm(
+    """
+      {steps}, link motors on base
+      turning m about z, turning half_b about z, turning n about z, turning half_c about z
+      gear half_b = 7e-{turn} * m, gear b = 1e-{turn} * half_b
+      gear half_c = 7e-{slide} * {each("m", "n")}, gear c = 1e-{slide} * half_c
+      """,
+    is_oriented: true,
+  )
   expect verdict(robot) succeeds
 }
-
-const encoder_arm = """
-  link motor on base
-    turning counts about z
-  tool tip on base
-    turning shoulder about z
-    move x 0.4
-    turning elbow about z
-    move x 0.25
-  gear elbow = 7.5e-9 * counts
-  """
 
 test "a wrong ratio on an input in encoder counts is refused" {
   robot = description.parse(encoder_arm)
@@ -197,8 +184,10 @@ test "right formulas pass where inputs would be stretched further than a double 
     "gear b = 1e-9 * m, gear c = a, gear n = 1e305 * m",
   )
   steps = "turning a about y, turning b about z, move x 1, sliding c along x"
-  robot =
-    oriented_arm("{steps}, link motors on base, turning m about z, turning n about z, {gears}")
+  robot = arm(
+    "{steps}, link motors on base, turning m about z, turning n about z, {gears}",
+    is_oriented: true,
+  )
   var derived = formulas.derive(robot)
   expect verify(robot, derived, 100) < 1e-13
 
@@ -304,7 +293,7 @@ fn tampered(robot: Robot, change: fn(edit OrientationFormulas)) -> Formulas {
 }
 
 test "an axis or a spin with one wrong sign is refused" {
-  (robot, own, axis) = (oriented_arm(gimbal), each(0..3), each(0..3))
+  (robot, own, axis) = (arm(gimbal, is_oriented: true), each(0..3), each(0..3))
   wrong_axis = tampered(robot, (edit found) => {
     found.own_axes[own][axis].is_negated = not found.own_axes[own][axis].is_negated
   })
@@ -324,35 +313,36 @@ test "an axis or a spin with one wrong sign is refused" {
 
 test "axes that are a millionth off are refused, whatever the unit of length" {
   steps = "move x {each("0", "1e-200", "1e200")}, {gimbal}"
-  other = formulas.derive(oriented_arm("{steps}, turn z 0.00006"))
-  expect verify(oriented_arm(steps), other, 20) fails :disagrees("tip", :x_axis, _, _)
+  other = formulas.derive(arm("{steps}, turn z 0.00006", is_oriented: true))
+  expect verify(arm(steps, is_oriented: true), other, 20) fails :disagrees("tip", :x_axis, _, _)
 }
 
 test "a tiny spin that's a millionth off is refused, beside large ones" {
   // An input in the chain isn't stretched, so the axes can't show this.
   steps = "{gimbal}, sliding counts along z"
-  robot = oriented_arm("{steps}, gear b = 7.5e-9 * counts")
-  other = formulas.derive(oriented_arm("{steps}, gear b = 7.500008e-9 * counts"))
+  robot = arm("{steps}, gear b = 7.5e-9 * counts", is_oriented: true)
+  other = formulas.derive(arm("{steps}, gear b = 7.500008e-9 * counts", is_oriented: true))
   expect verify(robot, other, 20) fails :disagrees("tip", :spin, _, _)
 }
 
 test "an axis is refused if a tiny ratio from outside the chain is a millionth off" {
   // An input outside the chain is stretched, until it turns the tool enough to show this.
   steps = "{gimbal}, link motor on base, turning counts about z"
-  robot = oriented_arm("{steps}, gear b = 7.5e-9 * counts")
-  other = formulas.derive(oriented_arm("{steps}, gear b = 7.500008e-9 * counts"))
+  robot = arm("{steps}, gear b = 7.5e-9 * counts", is_oriented: true)
+  other = formulas.derive(arm("{steps}, gear b = 7.500008e-9 * counts", is_oriented: true))
   expect verify(robot, other, 20) fails :disagrees("tip", :x_axis, _, _)
 }
 
 test "a sliding joint may only spin the tool through its gears" {
-  robot = oriented_arm("turning a about z, sliding b along x")
+  robot = arm("turning a about z, sliding b along x", is_oriented: true)
   wrong = tampered(robot, (edit found) => { found.spins[1].vector = found.spins[0].vector })
   expect verify(robot, wrong, 20) fails :disagrees("tip", :spin, _, _)
-  expect verdict(oriented_arm("turning a about z, sliding b along x, gear a = 2 * b")) < 1e-13
+  expect verdict(arm("turning a about z, sliding b along x, gear a = 2 * b", is_oriented: true))
+    < 1e-13
 }
 
 test "a spin that's missing, extra or out of order is refused, even if it's zero" {
-  robot = oriented_arm("sliding a along x, sliding b along y")
+  robot = arm("sliding a along x, sliding b along y", is_oriented: true)
   wrong = tampered(robot, (edit found) => match each(0..3) {
     0 => found.spins.truncate(1)
     1 => found.spins.push(found.spins[0])
@@ -363,7 +353,7 @@ test "a spin that's missing, extra or out of order is refused, even if it's zero
 }
 
 test "orientation is refused where it wasn't asked for, and missed where it was" {
-  (plain, oriented) = (arm(gimbal), oriented_arm(gimbal))
+  (plain, oriented) = (arm(gimbal), arm(gimbal, is_oriented: true))
   expect verify(plain, formulas.derive(oriented), 20) fails :wrong_vectors("tip")
   expect verify(oriented, formulas.derive(plain), 20) fails :wrong_vectors("tip")
 }
@@ -393,5 +383,5 @@ test "right spins pass where ratios only cancel exactly, or are very small" {
     "b = 1e-200 * d, gear d = 1e-200 * a",
   )
   steps = "sliding a along x, turning c about x, turn y 20, turning b about z"
-  expect verdict(oriented_arm("{steps}, sliding d along y, gear {gear}")) < 1e-13
+  expect verdict(arm("{steps}, sliding d along y, gear {gear}", is_oriented: true)) < 1e-13
 }

@@ -1,7 +1,7 @@
 import ./description
 import ./matrices { Point }
 import ./testing/poses { follow_gears, is_near, random_pose }
-import ./testing/robots { arm, oriented_arm, random_description, random_robot, with_orientation }
+import ./testing/robots { arm, random_description, random_robot, with_orientation }
 
 fn point(vector: [Output; 3], values: [F64]) -> Point {
   by_axis(axis => vector[axis].value(values))
@@ -143,7 +143,7 @@ test "right angles give exact zeros and ones in axes and spins" {
   (first, second) = (each(right_turns), each(right_turns))
   joint = each("", "turning a about x", "turning a about -z")
   for third in right_turns {
-    robot = oriented_arm("turn {first}, turn {second}, {joint}, turn {third}")
+    robot = arm("turn {first}, turn {second}, {joint}, turn {third}", is_oriented: true)
     formulas = derive(robot)
     expect formulas.code.lines.all(line => line is :number(_) | :input(_) | :sine(_) | :cosine(_))
 
@@ -161,7 +161,7 @@ test "right angles give exact zeros and ones in axes and spins" {
 
 test "turns that gears cancel leave axes and spins that are plain numbers" {
   joints = "turning a about z, turning b about z, turning c about -z"
-  formulas = derive(oriented_arm("{joints}, gear b = -0.7 * a, gear c = -3/7 * b"))
+  formulas = derive(arm("{joints}, gear b = -0.7 * a, gear c = -3/7 * b", is_oriented: true))
   expect formulas.code.lines == [:number(F64(0).bits()), :number(F64(1).bits())]
 }
 
@@ -199,6 +199,6 @@ test "orientation takes at most 20 operations for each turn, in a long chain of 
     )
   }
 
-  robot = oriented_arm(steps)
+  robot = arm(steps, is_oriented: true)
   expect operation_count(robot) <= allowance(robot.tools()[0])
 }

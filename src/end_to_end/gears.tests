@@ -2,6 +2,7 @@
 import server/scenarios { CommandResult }
 import ../testing/command { jointgen }
 import ../testing/expected { Header, Tool, expect_header }
+import ../testing/robots { encoder_arm, snake }
 
 test "a mirrored joint shares its driver's sine and cosine" with scenarios {
   robot = """
@@ -63,17 +64,7 @@ test "a driver whose ratios cancel is still an input, but gives no rate" with sc
 }
 
 test "an input in encoder counts gets its header" with scenarios {
-  robot = """
-    link motor on base
-      turning counts about z
-    tool tip on base
-      turning shoulder about z
-      move x 0.4
-      turning elbow about z
-      move x 0.25
-    gear elbow = 7.5e-9 * counts
-    """
-  header = jointgen(input: robot).stdout
+  header = jointgen(input: encoder_arm).stdout
   expect header.contains("#define JOINTGEN_arm_1506BF2F_H\n")
   expect header.contains("    const double t1 = 7.5e-9 * in->q_counts + in->q_shoulder;\n")
 }
@@ -108,17 +99,7 @@ test "a subtraction may leave just a tiny ratio" with scenarios {
   })
 }
 
-// The snake's first three joints set its bend. `gear` says how each of the others follows them.
-fn snake(segment_count: Int, ending: Str, gear: fn(Int) -> Text) -> Text {
-  var text = "tool t on base{ending}\n"
-  for i in 0..segment_count {
-    text.add("turning j{i} about z\nmove x 0.01\n")
-    if i >= 3 { text.add("gear j{i} = {gear(i)}\n") }
-  }
-
-  text
-}
-
+// A snake's first three joints set its bend, and this is how joint i follows them.
 fn through_a_train(i: Int) -> Text { "3 * j{i - 1} - 3 * j{i - 2} + j{i - 3}" }
 
 // These are the train's net ratios.
@@ -128,14 +109,14 @@ fn straight_from_inputs(i: Int) -> Text {
 
 test "a snake gets the same header through a train of gears as straight from its inputs"
     with scenarios {
-  (count, ending) = each((41, " with orientation"), (74, ""), (76, " with orientation"))
-  train = jointgen(input: snake(count, ending, through_a_train))
-  straight = jointgen(input: snake(count, ending, straight_from_inputs))
+  (count, is_oriented) = each((41, true), (74, false), (76, true))
+  train = jointgen(input: snake(count, 3, through_a_train, is_oriented))
+  straight = jointgen(input: snake(count, 3, straight_from_inputs, is_oriented))
   expect (train.exit_code, train.stdout) == (0, straight.stdout)
 }
 
 test "a geared snake of 41 segments gets the header with the known checksum" with scenarios {
-  header = jointgen(input: snake(41, " with orientation", through_a_train)).stdout
+  header = jointgen(input: snake(41, 3, through_a_train, is_oriented: true)).stdout
   expect header.contains("#define JOINTGEN_arm_1B4F2655_H\n")
 }
 

@@ -4,14 +4,42 @@ import ../description
 import ../robot { Robot }
 
 // Returns a robot with one tool, from steps that are separated by commas.
-pub fn arm(steps: Str) -> Robot {
-  description.parse("tool tip on base\n{steps.replace(",", "\n")}")
+pub fn arm(steps: Str, is_oriented: Bool = false) -> Robot {
+  description.parse("{tool_line("tip", is_oriented)}\n{steps.replace(",", "\n")}")
 }
 
-// The same, but the tool asks for its orientation.
-pub fn oriented_arm(steps: Str) -> Robot {
-  description.parse("tool tip on base with orientation\n{steps.replace(",", "\n")}")
+fn tool_line(name: Str, is_oriented: Bool) -> Text {
+  "tool {name} on base{if is_oriented { " with orientation" } else { "" }}"
 }
+
+// Describes a flat snake whose tool is `t`. Its first `free_count` joints set its bend, and `gear`
+// says how each of the others follows them.
+pub fn snake(
+  segment_count: Int,
+  free_count: Int,
+  gear: fn(Int) -> Text,
+  is_oriented: Bool = false,
+) -> Text {
+  var text = "{tool_line("t", is_oriented)}\n"
+  for i in 0..segment_count {
+    text.add("turning j{i} about z\nmove x 0.01\n")
+    if i >= free_count { text.add("gear j{i} = {gear(i)}\n") }
+  }
+
+  text
+}
+
+// The elbow follows an input in encoder counts.
+pub const encoder_arm = """
+  link motor on base
+    turning counts about z
+  tool tip on base
+    turning shoulder about z
+    move x 0.4
+    turning elbow about z
+    move x 0.25
+  gear elbow = 7.5e-9 * counts
+  """
 
 // There are few of each, so that steps often cancel or add up to right angles.
 const directions: List<Text> = ["x", "y", "z", "z", "-x", "-y", "-z"]
