@@ -5,13 +5,10 @@ import ./description
 import ./testing/guards { with_fresh_guard, with_guard }
 import ./testing/robots { arm, random_description, with_orientation }
 
-fn printed(steps: Str) -> Text {
-  robot = arm(steps)
-  print(robot, formulas.derive(robot), "arm")
-}
+fn header_of(robot: Robot, name: Str = "arm") -> Text { print(robot, formulas.derive(robot), name) }
 
 test "fixed right angles print as exact zeros and ones" {
-  expect printed("turn z 90, turn y 30.1, turn y 59.9, move x 1").contains("""
+  expect header_of(arm("turn z 90, turn y 30.1, turn y 59.9, move x 1")).contains("""
         out->tool_tip.position[0] = 0.0;
         out->tool_tip.position[1] = 0.0;
         out->tool_tip.position[2] = -1.0;
@@ -19,14 +16,14 @@ test "fixed right angles print as exact zeros and ones" {
 }
 
 test "sums are bracketed under a minus sign and in a product" {
-  expect printed("sliding a along -x, move -x 2").contains("[0] = -(in->q_a + 2.0);")
-  expect printed("turning a about z, sliding b along x, move x 2").contains("in->q_b + 2.0;")
-  expect printed("turn z 60, sliding b along x, move x 2").contains("[0] = 0.5 * t1;")
+  expect header_of(arm("sliding a along -x, move -x 2")).contains("[0] = -(in->q_a + 2.0);")
+  expect header_of(arm("turning a about z, sliding b along x, move x 2")).contains("in->q_b + 2.0;")
+  expect header_of(arm("turn z 60, sliding b along x, move x 2")).contains("[0] = 0.5 * t1;")
 }
 
 test "the function for a robot with no joints takes only `out`" {
-  expect printed("move x 1").contains("void arm_kinematics(struct arm_tools *out)")
-  expect not printed("move x 1").contains("arm_joints")
+  expect header_of(arm("move x 1")).contains("void arm_kinematics(struct arm_tools *out)")
+  expect not header_of(arm("move x 1")).contains("arm_joints")
 }
 
 test "a literal is a double, with every digit" (number: F64) {
@@ -37,7 +34,7 @@ test "a literal is a double, with every digit" (number: F64) {
 }
 
 test "a geared joint is neither an input nor a rate" {
-  text = printed("turning screw about x, sliding nut along x, gear nut = 0.002 * screw")
+  text = header_of(arm("turning screw about x, sliding nut along x, gear nut = 0.002 * screw"))
   expect text.contains("position[0] = 0.002 * in->q_screw;")
   expect text.contains("per_screw[0] = 0.002;")
   expect not text.contains("nut")
@@ -47,8 +44,7 @@ test "a geared joint is neither an input nor a rate" {
 test "descriptions that don't ask for orientation give the code that they always gave" {
   var checksum: u32 = 0
   for seed in 0..500 {
-    robot = description.parse(random_description(u32(seed)))
-    header = print(robot, formulas.derive(robot), "arm")
+    header = header_of(description.parse(random_description(u32(seed))))
     checksum = crc.crc32(checksum, with_guard(header, "JOINTGEN_arm_H"))
   }
 
@@ -68,37 +64,30 @@ fn guard_of(header: Str) -> Str {
 // The guard is an empty macro, so C would erase it anywhere but in the #ifndef and the #define.
 fn guard_count(header: Str) -> Int { words_in(header).count(word => word == guard_of(header)) }
 
-// Prints a robot whose joint and tool are both called `part`.
-fn printed_with_names(name: Str, part: Str) -> Text {
-  robot =
-    description.parse("tool {part} on base with orientation\nturning {part} about z\nmove x 1")
-  print(robot, formulas.derive(robot), name)
+// Returns a robot whose joint and tool are both called `part`.
+fn robot_with_part(part: Str) -> Robot {
+  description.parse("tool {part} on base with orientation\nturning {part} about z\nmove x 1")
 }
 
 test "a joint's field isn't erased by the include guard" {
-  expect guard_count(printed_with_names("q", "kinematics_h")) == 2
+  expect guard_count(header_of(robot_with_part("kinematics_h"), "q")) == 2
 }
 
 // Each name in the C has a fixed piece and a chosen one, so this tries each name's start as --name,
 // and each of the guard's ends as a joint's and a tool's name.
 test "no choice of names makes the include guard a word of the code" {
-  for word in Set.of(words_in(printed_with_names("arm", "a"))) {
+  for word in Set.of(words_in(header_of(robot_with_part("a")))) {
     name = word.cut('_').0
     if not description.is_name(name) { continue }
-    var end: Text? = guard_of(printed_with_names(name, "a"))
+    var end: Text? = guard_of(header_of(robot_with_part("a"), name))
     while end is some(part) {
       if description.is_name(part) {
-        expect (name, part, guard_count(printed_with_names(name, part))) == (name, part, 2)
+        expect (name, part, guard_count(header_of(robot_with_part(part), name))) == (name, part, 2)
       }
 
       end = part.cut('_').1
     }
   }
-}
-
-fn header_of(text: Str, keeps_comments: Bool) -> Text {
-  robot = description.parse(text, keeps_comments)
-  print(robot, formulas.derive(robot), "arm")
 }
 
 // C skips a header whose guard it has seen, which is only harmless if it has seen that very header.
@@ -107,9 +96,9 @@ test "two headers have the same guard just if they're the same" (seed: u32, plac
   var lines = text.lines().map(line => "{line}")
   at = Int(place) % lines.size
   lines[at].add(each("\nmove x 1e-15", "\nturn y 1", "\nsliding new along z", " # a note", "\n"))
-  first = header_of(text, keeps_comments: true)
+  first = header_of(description.parse(text, keeps_comments: true))
   for other in [lines.join("\n"), with_orientation(text, _ => true), random_description(~seed)] {
-    second = header_of(other, keeps_comments: true)
+    second = header_of(description.parse(other, keeps_comments: true))
     expect (guard_of(first) == guard_of(second)) == (first == second)
   }
 }
@@ -133,7 +122,7 @@ test "each comment lands beside its own joint or tool, and nothing else changes"
 
   // This gives the links and tools the same names as the joints.
   bare = with_orientation(random_description(seed), _ => rng.chance(0.5)).replace(" l", " j")
-  plain = header_of(bare, keeps_comments: false)
+  plain = header_of(description.parse(bare, keeps_comments: false))
   var text = "", expected = plain
   for number, line in bare.lines() {
     if rng.chance(0.2) { text.add("# above line {number}\n") }
@@ -146,8 +135,8 @@ test "each comment lands beside its own joint or tool, and nothing else changes"
     text.add("\n")
   }
 
-  expect header_of(text, keeps_comments: true) == with_fresh_guard(expected)
-  expect header_of(text, keeps_comments: false) == plain
+  expect header_of(description.parse(text, keeps_comments: true)) == with_fresh_guard(expected)
+  expect header_of(description.parse(text, keeps_comments: false)) == plain
 }
 
 const awkward_pieces: List<Text> = [

@@ -3,20 +3,21 @@ import ./testing/robots {
   arm, encoder_arm, random_description, random_robot, snake, with_orientation,
 }
 
-fn verdict(robot: Robot) -> F64 { verify(robot, formulas.derive(robot), 20) }
+// Checks the robot's own formulas, and fails if they're refused.
+fn largest_error(robot: Robot) -> F64 { verify(robot, formulas.derive(robot), 20) }
 
 const polar = "move z 3, turning a about z, turning b about y, sliding c along z"
 
 test "right formulas pass, far inside the tolerance" (seed_value: u32) {
-  expect verdict(random_robot(seed_value, may_orient: each(false, true))) < 1e-13
+  expect largest_error(random_robot(seed_value, may_orient: each(false, true))) < 1e-13
 }
 
 test "right formulas pass, whatever the unit of length" {
-  expect verdict(arm("turning a about z, move x {each("1e-200", "1e200")}")) < 1e-13
+  expect largest_error(arm("turning a about z, move x {each("1e-200", "1e200")}")) < 1e-13
 }
 
 test "right formulas pass where ratios only cancel exactly" {
-  expect verdict(description.parse("""
+  expect largest_error(description.parse("""
     link motor on base
       turning a about z
     tool tip on base
@@ -28,7 +29,8 @@ test "right formulas pass where ratios only cancel exactly" {
 
 test "right formulas pass where a joint follows one whose ratios cancel" {
   steps = "sliding c along x, link motor on base, turning a about z, turning b about z"
-  expect verdict(arm("{steps}, gear b = 0.1 * a + 0.2 * a - 0.3 * a, gear c = 100 * b")) < 1e-13
+  expect largest_error(arm("{steps}, gear b = 0.1 * a + 0.2 * a - 0.3 * a, gear c = 100 * b"))
+    < 1e-13
 }
 
 test "formulas for an arm that's a millionth different are refused" {
@@ -81,7 +83,7 @@ fn with_detours(text: Str, edit rng: random.Rng) -> Text {
 test "right formulas pass, however their gears are written" (seed_value: u32) {
   var rng = random.new(seed_value)
   text = with_orientation(random_description(seed_value), _ => rng.chance(0.5))
-  expect verdict(description.parse(with_detours(text, edit rng))) < 1e-13
+  expect largest_error(description.parse(with_detours(text, edit rng))) < 1e-13
 }
 
 test "a ratio that's a millionth off is refused, however its gear is written" (seed_value: u32) {
@@ -111,7 +113,7 @@ test "right formulas pass where the sizes of the ratios add up to the limit" (se
     steps.add(",")
   }
 
-  expect verdict(arm(steps + motors, is_oriented: true)) succeeds
+  expect largest_error(arm(steps + motors, is_oriented: true)) succeeds
 }
 
 test "right formulas pass where hundreds of free joints are added to an angle geared to the limit" {
@@ -143,7 +145,7 @@ test "right formulas pass, however small their ratios and lengths are" (
       """,
     is_oriented: true,
   )
-  expect verdict(robot) succeeds
+  expect largest_error(robot) succeeds
 }
 
 test "a wrong ratio on an input in encoder counts is refused" {
@@ -202,7 +204,7 @@ test "numbers that overflow are refused" {
     "{polar}, gear b = 1e200 * a, gear c = 1e200 * b",
     "{polar}, gear c = 1e200 * a, gear b = 1e200 * c",
   )
-  expect verdict(arm(steps)) fails :too_large("tip")
+  expect largest_error(arm(steps)) fails :too_large("tip")
 }
 
 const two_arms = """
@@ -278,7 +280,7 @@ test "a refusal says what's wrong" {
 
 test "an angle keeps its sign when its first term is too small for a double" {
   joints = "turning a about x, turning b about x, turning c about z, move x 1, sliding d along x"
-  expect verdict(arm("{joints}, gear b = 1e-200 * a, gear c = 1e-200 * b - d")) < 1e-13
+  expect largest_error(arm("{joints}, gear b = 1e-200 * a, gear c = 1e-200 * b - d")) < 1e-13
 }
 
 // No entry of its axes is zero, and no entry of c's spin.
@@ -337,8 +339,9 @@ test "a sliding joint may only spin the tool through its gears" {
   robot = arm("turning a about z, sliding b along x", is_oriented: true)
   wrong = tampered(robot, (edit found) => { found.spins[1].vector = found.spins[0].vector })
   expect verify(robot, wrong, 20) fails :disagrees("tip", :spin, _, _)
-  expect verdict(arm("turning a about z, sliding b along x, gear a = 2 * b", is_oriented: true))
-    < 1e-13
+  expect largest_error(
+    arm("turning a about z, sliding b along x, gear a = 2 * b", is_oriented: true)
+  ) < 1e-13
 }
 
 test "a spin that's missing, extra or out of order is refused, even if it's zero" {
@@ -383,5 +386,5 @@ test "right spins pass where ratios only cancel exactly, or are very small" {
     "b = 1e-200 * d, gear d = 1e-200 * a",
   )
   steps = "sliding a along x, turning c about x, turn y 20, turning b about z"
-  expect verdict(arm("{steps}, sliding d along y, gear {gear}", is_oriented: true)) < 1e-13
+  expect largest_error(arm("{steps}, sliding d along y, gear {gear}", is_oriented: true)) < 1e-13
 }

@@ -1,8 +1,9 @@
 #!/usr/bin/env python3
 """Compiles the C that $PROGRAM prints for random robots, and runs it.
 
-The program's own check stops short of the printed text, and shares its parser with the formulas.
-This covers both, with a reference that shares nothing: quaternions, and complex-step derivatives.
+The program reads its own C back, but not with a real compiler, and its check shares its parser with
+the formulas. This covers both, with a reference that shares nothing: quaternions, and complex-step
+derivatives.
 """
 import cmath
 import math
