@@ -54,7 +54,6 @@ Copied comments:
   past a NUL there.
 
 The check:
-- Its summary goes to standard error.
 - Sample poses and speeds are the same on every run. A double limits their size to 1.4e305. If a tool
   has a turn and a slide whose inputs would be widened by factors that multiply to over 4e304, the limit
   for all inputs is 7e152.
